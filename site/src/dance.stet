@@ -1,0 +1,96 @@
+// A dance is a list of figures, which is danced round after round until the ring is home.
+import ./figures { Figure, RingSize }
+import ./ring { Ring }
+
+pub data Dance { size: RingSize, figures: List<Figure>, left_footed: Int? = none }
+
+// Returns the ring after the first `count` figures of a round that begins with `start`.
+pub fn Dance.after_figures(self, start: Ring, count: Int) -> Ring {
+  require 0 <= count <= @figures.size
+  claim result.size == start.size
+
+  var ring = copy start
+  for figure in @figures[..count] { ring = ring.after(figure, @left_footed) }
+
+  ring
+}
+
+pub fn Dance.after_round(self, start: Ring) -> Ring { @after_figures(start, @figures.size) }
+
+// This is what "the ring after so many rounds" means in the claims below.
+spec fn danced(dance: Dance, rounds: Int) -> Ring {
+  if rounds <= 0 { Ring.opening(dance.size) } else { dance.after_round(danced(dance, rounds - 1)) }
+}
+
+pub fn Dance.after_rounds(self, rounds: Int) -> Ring {
+  require rounds >= 0
+  claim result == danced(self, rounds)
+
+  var ring = Ring.opening(@size)
+  for done in 0..rounds {
+    invariant ring == danced(self, done)
+
+    ring = @after_round(ring)
+  }
+
+  ring
+}
+
+// Returns the first round that ends with the ring home, or none if no round ever does.
+//
+// Left feet can lead two different rings to the same one, so a dance may fall into a loop that
+// misses its opening. The search notices that by meeting a landmark again, and moves the landmark
+// each time that the count of rounds has doubled (Brent's method).
+pub fn Dance.homecoming(self) -> Int? {
+  claim if result is some(round) {
+    round >= 1
+      and danced(self, round).is_home()
+      and every earlier in 1..round { not danced(self, earlier).is_home() }
+  }
+
+  claim if result is none {
+    every round: Int { round < 1 or not danced(self, round).is_home() }
+  }
+
+  var round = 0, ring = Ring.opening(@size)
+  var landmark_round = 0, landmark = copy ring
+  loop {
+    invariant 0 <= landmark_round <= round
+    invariant ring == danced(self, round) and landmark == danced(self, landmark_round)
+    invariant every earlier in 1..=round { not danced(self, earlier).is_home() }
+
+    round += 1
+    ring = @after_round(ring)
+    if ring.is_home() { return round }
+    if ring == landmark {
+      prove every later: Int { later < 1 or not danced(self, later).is_home() } by {
+        loop_misses_home(self, landmark_round, round, later)
+      }
+
+      return none
+    }
+
+    if round >= 2 * landmark_round { (landmark_round, landmark) = (round, ring) }
+  }
+}
+
+// A ring that repeats before it has been home is never home.
+proof fn loop_misses_home(dance: Dance, first: Int, again: Int, round: Int) {
+  require 0 <= first < again and danced(dance, first) == danced(dance, again)
+  require every earlier in 1..=again { not danced(dance, earlier).is_home() }
+  claim round < 1 or not danced(dance, round).is_home()
+  decreases max(round, 0)
+
+  if round > again {
+    repeats(dance, first, again, round - again)
+    loop_misses_home(dance, first, again, first + round - again)
+  }
+}
+
+// Equal rings stay equal, however many more rounds they dance.
+proof fn repeats(dance: Dance, first: Int, again: Int, more: Int) {
+  require first >= 0 and again >= 0 and more >= 0 and danced(dance, first) == danced(dance, again)
+  claim danced(dance, first + more) == danced(dance, again + more)
+
+  if more > 0 { repeats(dance, first, again, more - 1) }
+}
