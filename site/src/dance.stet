@@ -36,11 +36,8 @@ pub fn Dance.after_rounds(self, rounds: Int) -> Ring {
   ring
 }
 
-// Returns the first round that ends with the ring home, or none if no round ever does.
-//
-// Left feet can lead two different rings to the same one, so a dance may fall into a loop that
-// misses its opening. The search notices that by meeting a landmark again, and moves the landmark
-// each time that the count of rounds has doubled (Brent's method).
+// Returns the first round that ends with everybody in their own place and the spotlight going
+// clockwise, or none if no round ever does.
 pub fn Dance.homecoming(self) -> Int? {
   claim if result is some(round) {
     round >= 1
@@ -52,19 +49,55 @@ pub fn Dance.homecoming(self) -> Int? {
     every round: Int { round < 1 or not danced(self, round).is_home() }
   }
 
+  @first_round(:home)
+}
+
+// Returns the first round that brings back the opening melody. That's nearly always the homecoming,
+// but a ring that stands in reverse order sings it too if the spotlight runs backward.
+pub fn Dance.reprise(self) -> Int? {
+  claim is_first_round(self, :opening_melody, result)
+
+  @first_round(:opening_melody)
+}
+
+type Goal = home | opening_melody
+
+fn Goal.is_met(self, ring: Ring) -> Bool {
+  match self {
+    :home => ring.is_home()
+    :opening_melody => ring.sings_opening_melody()
+  }
+}
+
+spec fn is_first_round(dance: Dance, goal: Goal, found: Int?) -> Bool {
+  if found is some(round) {
+    round >= 1
+      and goal.is_met(danced(dance, round))
+      and every earlier in 1..round { not goal.is_met(danced(dance, earlier)) }
+  } else {
+    every round: Int { round < 1 or not goal.is_met(danced(dance, round)) }
+  }
+}
+
+// Left feet can lead two different rings to the same one, so a dance may fall into a loop that
+// misses its opening. The search notices that by meeting a landmark again, and moves the landmark
+// each time that the count of rounds has doubled (Brent's method).
+fn Dance.first_round(self, goal: Goal) -> Int? {
+  claim is_first_round(self, goal, result)
+
   var round = 0, ring = Ring.opening(@size)
   var landmark_round = 0, landmark = copy ring
   loop {
     invariant 0 <= landmark_round <= round
     invariant ring == danced(self, round) and landmark == danced(self, landmark_round)
-    invariant every earlier in 1..=round { not danced(self, earlier).is_home() }
+    invariant every earlier in 1..=round { not goal.is_met(danced(self, earlier)) }
 
     round += 1
     ring = @after_round(ring)
-    if ring.is_home() { return round }
+    if goal.is_met(ring) { return round }
     if ring == landmark {
-      prove every later: Int { later < 1 or not danced(self, later).is_home() } by {
-        loop_misses_home(self, landmark_round, round, later)
+      prove every later: Int { later < 1 or not goal.is_met(danced(self, later)) } by {
+        loop_misses_goal(self, goal, landmark_round, round, later)
       }
 
       return none
@@ -74,16 +107,16 @@ pub fn Dance.homecoming(self) -> Int? {
   }
 }
 
-// A ring that repeats before it has been home is never home.
-proof fn loop_misses_home(dance: Dance, first: Int, again: Int, round: Int) {
+// A ring that repeats before it has met the goal never meets it.
+proof fn loop_misses_goal(dance: Dance, goal: Goal, first: Int, again: Int, round: Int) {
   require 0 <= first < again and danced(dance, first) == danced(dance, again)
-  require every earlier in 1..=again { not danced(dance, earlier).is_home() }
-  claim round < 1 or not danced(dance, round).is_home()
+  require every earlier in 1..=again { not goal.is_met(danced(dance, earlier)) }
+  claim round < 1 or not goal.is_met(danced(dance, round))
   decreases max(round, 0)
 
   if round > again {
     repeats(dance, first, again, round - again)
-    loop_misses_home(dance, first, again, first + round - again)
+    loop_misses_goal(dance, goal, first, again, first + round - again)
   }
 }
 

@@ -23,6 +23,14 @@ test "left feet that never reach the head change nothing" {
   expect Dance { size: 8, figures: [:along], left_footed: 3 }.homecoming() == 4
 }
 
+test "the opening melody comes back at the homecoming, or sooner if the ring is mirrored" {
+  expect Dance { size: 8, figures: [:partners], left_footed: 0 }.reprise() == 4
+
+  mirrored = Dance { size: 8, figures: [:cast, :mirror, :cast, :ends], left_footed: 7 }
+  expect mirrored.after_rounds(1).guests == [0, 7, 6, 5, 4, 3, 2, 1]
+  expect mirrored.reprise() == 1 and mirrored.homecoming() == 10
+}
+
 // This follows each guest's place, where the ring keeps each place's guest. The left-footed guest
 // is back within 16 rounds or never, a shuffle of the other 15 repeats within 105 goes, and the
 // spotlight can double that.

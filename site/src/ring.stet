@@ -90,6 +90,14 @@ spec fn has_danced(from: Ring, to: Ring, figure: Figure, way: Way) -> Bool {
 // Returns the guests in the order that the spotlight reaches them, starting at the head.
 pub fn Ring.melody(self) -> List<Int> { List.filled_by(@size, beat => @guests[@lit_place(beat)]) }
 
+pub fn Ring.sings_opening_melody(self) -> Bool {
+  for beat in 0..@size {
+    if @guests[@lit_place(beat)] != beat { return false }
+  }
+
+  true
+}
+
 fn Ring.lit_place(self, beat: Int) -> Int {
   if @direction is :clockwise or beat == 0 { beat } else { @size - beat }
 }
