@@ -1,0 +1,53 @@
+// The call sheet holds everything that the caller has chosen.
+import ./dance { Dance }
+import ./figures { Figure, RingSize }
+import ./tunes { Tune }
+
+// A longer round wouldn't be readable in the chart of routes.
+pub const max_calls = 12
+
+// The same figure can be called twice, so each call has an id to be dragged or removed by.
+pub data Call { key id: Int, figure: Figure }
+
+pub type Sheet {
+  pub readonly size: RingSize,
+  pub readonly left_footed: Int? = none,
+  pub calls: List<Call> = [],
+  pub tune: Tune,
+}
+  // The left-footed guest is one of those who are dancing.
+  claim if @left_footed is some(guest) { 0 <= guest < @size }
+
+pub fn Sheet.new(size: RingSize, called: [Figure], left_footed: Int?, tune: Tune) -> Sheet {
+  var sheet = Sheet { size, tune }
+  sheet.give_left_feet(left_footed)
+  for figure in called { sheet.call(figure) }
+
+  sheet
+}
+
+pub fn Sheet.dance(self) -> Dance {
+  Dance { size: @size, figures: @calls.map(call => call.figure), left_footed: @left_footed }
+}
+
+pub fn Sheet.pitch(self, guest: Int) -> Int { @tune.pitch(@size, guest) }
+
+pub fn Sheet.is_full(self) -> Bool { @calls.size >= max_calls }
+
+pub fn Sheet.call(edit self, figure: Figure) {
+  if @is_full() { return }
+  last_id = @calls.map(call => call.id).max() else 0
+  @calls.push(Call { id: last_id + 1, figure })
+}
+
+pub fn Sheet.give_left_feet(edit self, guest: Int?) { @left_footed = if_dancing(guest, @size) }
+
+// A left-footed guest who has to leave takes the left feet with them.
+pub fn Sheet.resize(edit self, size: RingSize) {
+  @left_footed = if_dancing(@left_footed, size)
+  @size = size
+}
+
+pub fn if_dancing(guest: Int?, size: RingSize) -> Int? {
+  if guest is some(number) and 0 <= number < size { number } else { none }
+}
