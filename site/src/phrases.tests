@@ -1,0 +1,44 @@
+fn parts(dance: Dance, count: Int) -> List<(Int, Part)> {
+  var phrase = song(dance, 0), found = List<(Int, Part)>()
+  for _ in 0..count {
+    found.push((phrase.round, phrase.part))
+    phrase = phrase.next(dance)
+  }
+
+  found
+}
+
+test "a performance sings after each round, and ends with a bow" {
+  swap = Part.figure(:partners, :as_called)
+  expect parts(Dance { size: 8, figures: [:partners] }, 7)
+    == [(0, :song), (1, swap), (1, :song), (2, swap), (2, :song), (2, :bow), (2, :bow)]
+}
+
+test "passing through home in the middle of a round isn't a homecoming" {
+  performance = parts(Dance { size: 8, figures: [:cross, :cross, :cross] }, 12)
+  expect performance.first_where(((_, part)) => part is :bow) == some((2, Part.bow))
+}
+
+test "with no figures there are no rounds" {
+  expect parts(Dance { size: 8, figures: [] }, 2) == [(0, :song), (0, :song)]
+}
+
+test "every guest begins a phrase where they ended the last" (
+  size: figures.RingSize,
+  called: (Figure, Figure, Figure),
+  left_footed: u8,
+) {
+  dance = Dance {
+    size,
+    figures: [called.0, called.1, called.2],
+    left_footed: Int(left_footed) % size,
+  }
+
+  var phrase = song(dance, 0)
+  for _ in 0..24 {
+    next = phrase.next(dance)
+    for guest in 0..size { expect phrase.journey(guest).1 == next.journey(guest).0 }
+    if next.part is :song { expect next == song(dance, next.round) }
+    phrase = next
+  }
+}
