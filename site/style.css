@@ -7,6 +7,7 @@
   --background: #191325;
   --card: #241c35;
   --popover: #2b2240;
+  --sidebar: #241c35;
   --muted: #2f2545;
   --accent: #3a2e55;
   --border: #403460;
@@ -14,6 +15,7 @@
   --muted-foreground: #c0b4d3;
   --primary: #ffc95c;
   --primary-foreground: #2a1a05;
+  --primary-text: #ffc95c;
   --lamplight: #ffe2a0;
   --left-feet: #ff8a7a;
   --font-heading: "Iowan Old Style", "Palatino Linotype", Palatino, Georgia, serif;

@@ -1,4 +1,6 @@
+import ./announcement { Announcement }
 import ./floor { Floor }
+import ./transport { Transport }
 
 view Page() {
   <main>
@@ -12,6 +14,8 @@ view Page() {
     </header>
     <section class="stage" aria-label="The dance">
       <Floor/>
+      <Announcement/>
+      <Transport/>
     </section>
   </main>
 }

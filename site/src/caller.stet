@@ -2,3 +2,5 @@
 import ./sheet { Sheet }
 
 pub var sheet = Sheet(8, [:partners, :cross, :along], 5, :hill)
+pub live dance = @sheet.dance()
+pub live homecoming = @dance.homecoming()

@@ -43,6 +43,10 @@ pub fn Phrase.beats(self) -> Int {
   if @part is :song { @ring.size } else { beats_in_figure }
 }
 
+pub fn Phrase.way(self) -> Way {
+  if @part is :figure(_, way) { way } else { :as_called }
+}
+
 // Returns the places where a guest begins and ends the phrase.
 pub fn Phrase.journey(self, guest: Int) -> (Int, Int) {
   from = @ring.place_of(guest)

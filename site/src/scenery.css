@@ -16,3 +16,18 @@
   stroke: oklch(0.78 0.15 var(--hue));
   stroke-width: 1.5;
 }
+
+.confetti {
+  fill: oklch(0.82 0.16 var(--hue));
+  opacity: 0;
+  pointer-events: none;
+}
+
+@media (prefers-reduced-motion: no-preference) {
+  .confetti { animation: burst 2.8s cubic-bezier(0.1, 0.7, 0.3, 1); }
+}
+
+@keyframes burst {
+  from, 70% { opacity: 1; }
+  to { transform: translateY(var(--reach)) rotate(700deg); }
+}

@@ -42,3 +42,19 @@ pub view Rugs(size: RingSize) {
     />
   }
 }
+
+// Turning by the golden angle each time scatters the scraps evenly.
+pub view Confetti() {
+  for scrap in 0..70 {
+    <g transform="rotate({scrap * 137})">
+      <rect
+        class="confetti"
+        width="7"
+        height="12"
+        style.--hue={scrap * 47}
+        style.--reach="{90 + scrap * 3}px"
+        style.animation-delay="{scrap % 7 * 60}ms"
+      />
+    </g>
+  }
+}

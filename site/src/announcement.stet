@@ -1,0 +1,42 @@
+// The words under the floor, which say what's happening on it.
+import ./caller
+import ./figures { head }
+import ./guests
+import ./phrases { Phrase }
+import ./player
+
+pub view Announcement() {
+  // A screen reader would talk over the music, so it's told only while the dance stands still.
+  <div class="announcement" aria-live={if player.is_moving { "off" } else { "polite" }}>
+    <p class="headline" class.stumble={player.phrase.way() is :reversed}>
+      {headline(player.phrase)}
+    </p>
+    <p class="detail">{detail(player.phrase, caller.homecoming)}</p>
+  </div>
+}
+
+fn headline(phrase: Phrase) -> Text {
+  match phrase.part {
+    :figure(figure, :as_called) => "{figure.title}!"
+    :figure(figure, :reversed) =>
+      "{figure.title}, reversed by {guests.name(phrase.ring.guests[head])}!"
+    :song => song_headline(phrase)
+    :bow => "Everybody's home. Take a bow!"
+  }
+}
+
+fn song_headline(song: Phrase) -> Str {
+  if song.round == 0 { return "The opening melody" }
+  if song.is_homecoming() { return "Homecoming!" }
+  if song.ring.sings_opening_melody() { return "The right tune, the wrong places" }
+  if song.ring.is_everybody_in_place() { return "The right places, the wrong way round" }
+  "The tune, reshuffled"
+}
+
+fn detail(phrase: Phrase, homecoming: Int?) -> Text {
+  if phrase.round == 0 { return "Each guest sings as the spotlight reaches them." }
+  ring = phrase.ring
+  total = if homecoming is some(rounds) { " of {rounds}" } else { "" }
+  in_place = ring.guests.count(guest => ring.guests[guest] == guest)
+  "Round {phrase.round}{total} · {in_place} of {ring.size} in place · spotlight {ring.direction.name}"
+}
