@@ -1,6 +1,9 @@
 import ./announcement { Announcement }
 import ./floor { Floor }
+import ./synth { Speaker, Synth }
 import ./transport { Transport }
+
+with Speaker = Synth {}
 
 view Page() {
   <main>

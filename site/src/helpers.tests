@@ -1,4 +1,7 @@
 import test_tabs { BrowserTab, css }
+import ./score { Sound }
+import ./synth { Speaker }
+import ./tunes
 
 // These are the eight places on the floor, clockwise from the head.
 const spots = [
@@ -13,3 +16,18 @@ pub fn standing(tab: BrowserTab) -> Text {
 
 pub fn headline(tab: BrowserTab) -> Text { tab.texts(css(".headline")).join("") }
 pub fn detail(tab: BrowserTab) -> Text { tab.texts(css(".detail")).join("") }
+
+pub data SilentSpeaker {}
+
+pub SilentSpeaker is Speaker {
+  fn wake(self) {}
+  fn play(self, _sound: Sound, _delay_seconds: F64) {}
+}
+
+pub fn heard() -> List<Sound> { Speaker.play.calls.map(call => call.args.sound) }
+
+// Returns the notes that the guests have sung so far.
+pub fn sung() -> Text {
+  voices = heard().filter(sound => sound.instrument is :guest(_))
+  voices.map(sound => tunes.note_name(sound.pitch)).join(" ")
+}

@@ -1,6 +1,8 @@
 // How far the performance has got, and the clock that moves it on.
 import ./caller
 import ./phrases
+import ./score
+import ./synth { Speaker }
 
 type Mode = paused | playing | playing_one_phrase
 
@@ -11,6 +13,10 @@ pub const fastest_tempo = 500
 // fastest beat, so that no beat is ever skipped.
 const longest_frame_ms = 100.0
 
+// Frames don't fall exactly on beats. Playing each sound this long after its true beat leaves room
+// to make up for that, and keeps the rhythm even.
+const latency_seconds = 0.05
+
 pub var phrase = phrases.song(caller.dance, 0)
 
 // This is how many beats of the phrase have gone by.
@@ -19,7 +25,9 @@ pub var beat = 0.0
 // This is in beats a minute.
 pub var tempo = 240
 
+pub var is_muted = false
 var mode = Mode.paused
+var last_beat_sounded: Int? = none
 
 pub live is_moving = @mode is not :paused
 pub live is_over = @phrase.part is :bow
@@ -33,12 +41,14 @@ pub live singer: Int? = if @phrase.part is :song and @is_moving {
 }
 
 pub fn toggle() {
+  Speaker.wake()
   if @is_over { go_to(0) }
   @mode = if @is_moving { :paused } else { :playing }
 }
 
 // Plays to the end of the phrase. Asking again before then skips to the next one.
 pub fn step() {
+  Speaker.wake()
   if @mode is :playing_one_phrase { begin(@phrase.next(caller.dance)) }
   if not @is_over { @mode = :playing_one_phrase }
 }
@@ -52,12 +62,18 @@ pub fn set_tempo(beats_a_minute: Int) {
   @tempo = beats_a_minute.clamp(slowest_tempo, fastest_tempo)
 }
 
+pub fn toggle_mute() { @is_muted = not @is_muted }
+
 fn go_to(round: Int) { begin(phrases.song(caller.dance, round)) }
 
 fn begin(take next: phrases.Phrase) {
   @phrase = next
   @beat = 0.0
-  if @is_over { @mode = :paused }
+  @last_beat_sounded = none
+  if @is_over {
+    @mode = :paused
+    sound_beat()
+  }
 }
 
 task keep_time {
@@ -77,6 +93,19 @@ fn advance(beats: F64) {
   if overrun >= 0.0 {
     begin(@phrase.next(caller.dance))
     if @mode is :playing { @beat = overrun } else { @mode = :paused }
+  }
+
+  if @is_moving { sound_beat() }
+}
+
+fn sound_beat() {
+  current = whole_beats(@beat)
+  if @last_beat_sounded == current { return }
+  @last_beat_sounded = current
+  if @is_muted { return }
+  seconds_late = (@beat - F64(current)) * 60.0 / F64(@tempo)
+  for sound in score.sounds(caller.sheet, @phrase, current) {
+    Speaker.play(sound, max(latency_seconds - seconds_late, 0.0))
   }
 }
 

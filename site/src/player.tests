@@ -1,9 +1,10 @@
 // The page opens with three figures at four beats a second. So a figure takes a second, a song
 // takes two, and a round takes five.
 import test_tabs { css, open_tab, wait }
-import ./helpers { detail, headline, standing }
+import ./helpers { SilentSpeaker, detail, headline, standing }
+import ./synth { Speaker }
 
-with test_tabs
+with test_tabs, Speaker = SilentSpeaker {}
 
 const opening = "Ada Bo Cleo Dev Elsa Finn Gus Hana"
 

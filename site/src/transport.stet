@@ -29,5 +29,13 @@ pub view Transport() {
         on.input={player.set_tempo(value)}
       />
     </label>
+    <button
+      class="ghost icon"
+      aria-label="Mute"
+      aria-pressed={player.is_muted}
+      on.click={player.toggle_mute()}
+    >
+      <Icon name={if player.is_muted { icons.volume_x } else { icons.volume_2 }}/>
+    </button>
   </div>
 }
