@@ -10,6 +10,7 @@
   --sidebar: #241c35;
   --muted: #2f2545;
   --accent: #3a2e55;
+  --secondary: #3a2e55;
   --border: #403460;
   --foreground: #f8f0e3;
   --muted-foreground: #c0b4d3;
@@ -26,7 +27,8 @@ body {
   background: radial-gradient(70rem 45rem at 28% 24rem, #33214a, transparent) no-repeat var(--background);
 }
 
-h2 { font-size: 1.3rem; }
+h2 { font: 700 1.35rem / 1.25 var(--font-heading); }
+h2, p { margin: 0; }
 
 .panel {
   display: grid;

@@ -20,11 +20,11 @@ h1 { font-size: clamp(1.6rem, 4vw, 2.1rem); }
 h1 em { color: var(--left-feet); }
 hgroup p { color: var(--muted-foreground); }
 
-.stage {
+.stage, .desk {
   display: grid;
   grid-template-columns: minmax(0, 1fr);
   align-content: start;
-  gap: 0.5rem;
+  gap: 0.65rem;
 }
 
 @media (width < 62rem) {

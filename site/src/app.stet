@@ -1,5 +1,8 @@
+import widgets/tooltips { Tooltips }
 import ./announcement { Announcement }
+import ./call_editor { CallEditor }
 import ./floor { Floor }
+import ./forecast { Forecast }
 import ./synth { Speaker, Synth }
 import ./transport { Transport }
 
@@ -20,5 +23,10 @@ view Page() {
       <Announcement/>
       <Transport/>
     </section>
+    <div class="desk">
+      <Forecast/>
+      <CallEditor/>
+    </div>
+    <Tooltips/>
   </main>
 }

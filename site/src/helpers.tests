@@ -31,3 +31,6 @@ pub fn sung() -> Text {
   voices = heard().filter(sound => sound.instrument is :guest(_))
   voices.map(sound => tunes.note_name(sound.pitch)).join(" ")
 }
+
+pub fn called(tab: BrowserTab) -> List<Text> { tab.texts(css(".call")) }
+pub fn forecast(tab: BrowserTab) -> Text { tab.texts(css(".forecast h2")).join("") }

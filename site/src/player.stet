@@ -1,6 +1,7 @@
 // How far the performance has got, and the clock that moves it on.
 import ./caller
 import ./phrases
+import ./repertoire
 import ./score
 import ./synth { Speaker }
 
@@ -17,7 +18,7 @@ const longest_frame_ms = 100.0
 // to make up for that, and keeps the rhythm even.
 const latency_seconds = 0.05
 
-pub var phrase = phrases.song(caller.dance, 0)
+pub var phrase = phrases.song(repertoire.first_steps.dance(), 0)
 
 // This is how many beats of the phrase have gone by.
 pub var beat = 0.0
@@ -42,7 +43,7 @@ pub live singer: Int? = if @phrase.part is :song and @is_moving {
 
 pub fn toggle() {
   Speaker.wake()
-  if @is_over { go_to(0) }
+  if @is_over { rewind() }
   @mode = if @is_moving { :paused } else { :playing }
 }
 
@@ -55,8 +56,10 @@ pub fn step() {
 
 pub fn start_over() {
   @mode = :paused
-  go_to(0)
+  rewind()
 }
+
+pub fn rewind() { go_to(0) }
 
 pub fn set_tempo(beats_a_minute: Int) {
   @tempo = beats_a_minute.clamp(slowest_tempo, fastest_tempo)

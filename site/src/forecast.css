@@ -1,0 +1,19 @@
+/* Its height is steady, so that the figures below don't shift under the pointer. */
+.forecast {
+  display: flex;
+  align-items: center;
+  gap: 1rem;
+  min-height: 6rem;
+  padding: 0.6rem 1.1rem;
+  border-radius: 16px;
+  background: linear-gradient(110deg, #ffd98a, #ffb48c);
+  color: #33190c;
+}
+
+.count { min-width: 3.5rem; flex: none; font: 700 3.6rem / 1 var(--font-heading); text-align: center; }
+.reprise { display: block; font-weight: 600; }
+
+@media (width < 34rem) {
+  .forecast { min-height: 7.5rem; }
+  .count { font-size: 2.6rem; }
+}

@@ -1,0 +1,41 @@
+// Says how many rounds the dance will take.
+import ./caller
+import ./guests
+
+pub view Forecast() {
+  <div class="forecast" role="status">
+    if caller.sheet.calls.is_empty() {
+      <Answer count="?" title="Nobody has left home yet">
+        "Call a figure to set the ring moving."
+      </Answer>
+    } else if caller.homecoming is some(rounds) {
+      <Answer count="{rounds}" title="Home after {rounds.with_noun("round", "rounds")}">
+        "That's the first round to end with every guest in place and the spotlight going clockwise."
+        <EarlyReprise/>
+      </Answer>
+    } else if caller.sheet.left_footed is some(guest) {
+      <Answer count="∞" title="This ring never gets home">
+        "{guests.name(guest)} trips it into a loop that misses the start. Try the left feet on somebody else."
+        <EarlyReprise/>
+      </Answer>
+    }
+  </div>
+}
+
+view Answer(count: Str, title: Str, children: view()) {
+  <strong class="count" aria-hidden="true">{count}</strong>
+  <div>
+    <h2>{title}</h2>
+    <p>children()</p>
+  </div>
+}
+
+view EarlyReprise() {
+  live reprise = caller.dance.reprise()
+
+  if @reprise is some(round) and @reprise != caller.homecoming {
+    <em class="reprise">
+      "Listen for round {round}: the opening melody sneaks back, sung from the wrong places."
+    </em>
+  }
+}
