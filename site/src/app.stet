@@ -3,6 +3,7 @@ import ./announcement { Announcement }
 import ./call_editor { CallEditor }
 import ./floor { Floor }
 import ./forecast { Forecast }
+import ./guest_editor { GuestEditor }
 import ./synth { Speaker, Synth }
 import ./transport { Transport }
 
@@ -26,6 +27,7 @@ view Page() {
     <div class="desk">
       <Forecast/>
       <CallEditor/>
+      <GuestEditor/>
     </div>
     <Tooltips/>
   </main>
