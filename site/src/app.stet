@@ -1,6 +1,7 @@
 import widgets/tooltips { Tooltips }
 import ./announcement { Announcement }
 import ./call_editor { CallEditor }
+import ./chart { Chart }
 import ./floor { Floor }
 import ./forecast { Forecast }
 import ./guest_editor { GuestEditor }
@@ -29,6 +30,7 @@ view Page() {
       <CallEditor/>
       <GuestEditor/>
     </div>
+    <Chart/>
     <Tooltips/>
   </main>
 }

@@ -35,6 +35,13 @@ pub live is_over = @phrase.part is :bow
 pub live is_at_start = @phrase.round == 0 and @beat == 0.0 and not @is_moving
 pub live progress = @beat / F64(@phrase.beats())
 
+// A round that's waiting for its first step hasn't begun yet.
+pub live latest_round = if @phrase.step == 0 and @beat == 0.0 {
+  max(@phrase.round - 1, 0)
+} else {
+  @phrase.round
+}
+
 pub live singer: Int? = if @phrase.part is :song and @is_moving {
   @phrase.ring.melody().get(whole_beats(@beat))
 } else {
@@ -52,6 +59,13 @@ pub fn step() {
   Speaker.wake()
   if @mode is :playing_one_phrase { begin(@phrase.next(caller.dance)) }
   if not @is_over { @mode = :playing_one_phrase }
+}
+
+// Plays a round's song. A dance that was playing carries on from there.
+pub fn hear_round(round: Int) {
+  Speaker.wake()
+  go_to(round)
+  if @mode is :paused { @mode = :playing_one_phrase }
 }
 
 pub fn start_over() {

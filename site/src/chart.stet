@@ -1,0 +1,50 @@
+// The chart of routes, which wraps like the lines of a score and shows a page of rounds at a time.
+import extra/data_table/pagination { Pagination }
+import ./caller
+import ./player
+import ./round_chart { RoundChart }
+
+const rounds_on_page = 12
+
+// Pages are numbered from 1.
+fn page_of(round: Int) -> Int { round / rounds_on_page + 1 }
+
+// A dance that never gets home has no last round, and always has another page.
+live last_round: Int? = if caller.sheet.calls.is_empty() { 0 } else { caller.homecoming }
+live page_count = @last_round.map(page_of) else (@wanted_page + 1)
+
+var browsed_page: Int? = none
+live danced_page = page_of(player.latest_round)
+live wanted_page = @browsed_page else @danced_page
+live shown_page = min(@wanted_page, @page_count)
+
+task keep_up_with_the_dance {
+  restart on @danced_page, caller.dance
+
+  @browsed_page = none
+}
+
+pub view Chart() {
+  <section class="panel" aria-labelledby="routes-title">
+    <header>
+      <h2 id="routes-title">"Everybody's route"</h2>
+      <p class="muted">
+        "Each row is a place, with the head on top. A red band is a reversed figure. Pick a round to hear its melody."
+      </p>
+    </header>
+    <div class="rounds" style.--figures={caller.sheet.calls.size}>
+      for round in (@shown_page - 1) * rounds_on_page..@shown_page * rounds_on_page
+          if round <= (@last_round else round) {
+        <RoundChart round={round}/>
+      }
+    </div>
+    if @page_count > 1 {
+      <Pagination
+        page={@shown_page}
+        page_count={@page_count}
+        label="Pages of rounds"
+        on.change={@browsed_page = value}
+      />
+    }
+  </section>
+}

@@ -1,0 +1,62 @@
+import test_tabs { BrowserTab, css, open_tab, wait }
+import ./helpers { SilentSpeaker, headline, standing, sung }
+import ./synth { Speaker }
+
+with test_tabs, Speaker = SilentSpeaker {}
+
+fn in_round(round: Int, selector: Str) -> Text { css("[data-round='{round}'] {selector}") }
+
+fn first_shown(tab: BrowserTab) -> Text { tab.name_of(css(".round-chart:first-child")) }
+
+test "the chart traces each guest through every figure, as far as the homecoming" {
+  tab = open_tab("/")
+  expect tab.count(css(".round-chart")) == 5 and tab.is_visible("Round 4, home")
+  expect tab.texts(in_round(1, ".bead")).join("") == "HGBADCFE"
+  expect tab.texts(in_round(2, ".bead")).join("") == "ABCDEFGH"
+
+  // Finn goes from place 5 to 4, crosses to the head, and then moves two along the wrong way.
+  expect tab.attribute(in_round(1, "[data-guest='5']"), "d")
+    == "M 0 5 C 0.5 5 0.5 4 1 4 C 1.5 4 1.5 0 2 0 C 2.5 0 2.5 6 3 6 h 1"
+  expect tab.attribute(in_round(1, ".stumble"), "x") == "50%"
+  expect [1, 2, 3, 4].map(round => tab.count(in_round(round, ".stumble"))) == [1, 0, 1, 0]
+  expect [1, 2, 3, 4].map(round => tab.count(in_round(round, ".backward"))) == [1, 1, 0, 0]
+}
+
+test "picking a round stands the guests there, and sings the melody that's drawn" {
+  tab = open_tab("/")
+  tab.click("Round 1")
+  wait(5s)
+  expect standing(tab) == "Hana Gus Bo Ada Dev Cleo Finn Elsa"
+  expect sung() == "D4 C5 A4 G4 B4 C4 E4 F4"
+
+  // C4 is drawn 56 pixels down, and each step of the scale is 7 higher.
+  for beat, y in [49, 7, 21, 28, 14, 56, 42, 35] {
+    expect tab.attribute(in_round(1, ".tone:nth-child({beat + 1})"), "y") == "{y}"
+  }
+}
+
+test "a long dance turns its pages as it goes, and its homecoming can be jumped to" {
+  tab = open_tab("/")
+  tab.set_frame_rate(20)
+  tab.click("Remove Two along")
+  tab.click("Call Cast off")
+  tab.click(css(".choice", showing: "Bo"))
+  tab.click("Round 11")
+  wait(3s)
+  expect first_shown(tab) == "Opening"
+  tab.click("Step")
+  wait(2s)
+  expect first_shown(tab) == "Round 12"
+  tab.click("Next page")
+  tab.click("Round 30, home")
+  expect headline(tab) == "Homecoming!" and tab.count(css(".round-chart")) == 7
+  tab.click("Clear")
+  expect first_shown(tab) == "Opening" and tab.count(css(".round-chart")) == 1
+}
+
+test "a dance that never gets home has no last page" {
+  tab = open_tab("/")
+  tab.click(css(".choice", showing: "Bo"))
+  for _ in 0..3 { tab.click("Next page") }
+  expect first_shown(tab) == "Round 36" and tab.count(css(".round-chart .home")) == 0
+}

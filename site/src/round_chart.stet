@@ -1,0 +1,116 @@
+// One round of the chart: the routes through its figures, and below them the melody that it makes.
+import icons { Icon }
+import ./caller
+import ./guests
+import ./player
+import ./routes { Trace }
+import ./tunes
+
+// These are in pixels. Widths are percentages, since a round stretches to fill its column.
+const row_height = 20
+const staff_height = 56
+
+pub view RoundChart(round: Int) {
+  live trace = routes.trace_round(caller.dance, round)
+  live title = if round == 0 { "Opening" } else { "Round {round}" }
+  live is_homecoming = caller.homecoming == round
+  live notes = @trace.ending.melody().map(guest => tunes.note_name(caller.sheet.pitch(guest)))
+
+  <button
+    class="plain round-chart"
+    data-round={round}
+    aria-label={if @is_homecoming { "{@title}, home" } else { @title }}
+    aria-description={@notes.join(" ")}
+    aria-current={if player.latest_round == round { "step" }}
+    on.click={player.hear_round(round)}
+  >
+    <span class="title">
+      {@title}
+      if @trace.ending.direction is :counterclockwise {
+        <span class="backward"><Icon name={icons.rotate_ccw}/>"backward"</span>
+      }
+      if @is_homecoming { <span class="home"><Icon name={icons.house}/>"home"</span> }
+    </span>
+    <Braid trace={@trace}/>
+    <Melody trace={@trace}/>
+  </button>
+}
+
+view Braid(trace: Trace) {
+  live size = trace.ending.size
+  live phrase_width = 100.0 / F64(trace.phrase_count())
+
+  <svg height={@size * row_height} aria-hidden="true">
+    <rect class="head-row" width="100%" height={row_height}/>
+    for step in trace.stumbles {
+      <rect
+        class="stumble"
+        x="{F64(step) * @phrase_width}%"
+        width="{@phrase_width}%"
+        height="100%"
+      />
+    }
+    <svg viewBox="0 -0.5 {trace.phrase_count()} {@size}" preserveAspectRatio="none">
+      for guest in 0..@size {
+        <path
+          class="route"
+          data-guest={guest}
+          d={trace.path(guest)}
+          style.--hue={guests.hue(guest, @size)}
+        />
+      }
+    </svg>
+    for place, guest in trace.ending.guests key place {
+      <Bead
+        guest={guest}
+        place={place}
+        percent={100.0 - @phrase_width / 2.0}
+        is_named={trace.round == 0}
+      />
+    }
+    if player.phrase.round == trace.round and not (player.is_at_start or player.is_over) {
+      <rect
+        class="playhead"
+        x="{(F64(min(player.phrase.step, trace.rings.size)) + player.progress) * @phrase_width}%"
+        width="2"
+        height="100%"
+      />
+    }
+  </svg>
+}
+
+// Marks where a guest stands for the song.
+view Bead(guest: Int, place: Int, percent: F64, is_named: Bool) {
+  live width = if is_named { 48 } else { 16 }
+
+  <svg
+    class="bead"
+    x="{percent}%"
+    y={place * row_height}
+    style.--hue={guests.hue(guest, caller.sheet.size)}
+  >
+    <rect x={-@width / 2} y="2" width={@width} height="16" rx="8"/>
+    <text y="14">
+      if is_named { {guests.name(guest)} } else { {guests.name(guest).first_bytes(1)} }
+    </text>
+  </svg>
+}
+
+view Melody(trace: Trace) {
+  live size = trace.ending.size
+
+  <svg class="staff" height={staff_height + 16} aria-hidden="true">
+    for beat, guest in trace.ending.melody() key beat {
+      <rect
+        class="tone"
+        class.sounding={player.singer == guest and player.phrase.round == trace.round}
+        x="{10.0 + 80.0 * F64(beat) / F64(@size)}%"
+        y={staff_height - caller.sheet.tune.degree(@size, guest) * staff_height / @size}
+        width="{74.0 / F64(@size)}%"
+        height="8"
+        rx="4"
+        style.--hue={guests.hue(guest, @size)}
+      />
+    }
+  </svg>
+}
