@@ -1,6 +1,7 @@
 // The chart of routes, which wraps like the lines of a score and shows a page of rounds at a time.
 import extra/data_table/pagination { Pagination }
 import ./caller
+import ./following { FollowButtons }
 import ./player
 import ./round_chart { RoundChart }
 
@@ -32,6 +33,7 @@ pub view Chart() {
         "Each row is a place, with the head on top. A red band is a reversed figure. Pick a round to hear its melody."
       </p>
     </header>
+    <FollowButtons/>
     <div class="rounds" style.--figures={caller.sheet.calls.size}>
       for round in (@shown_page - 1) * rounds_on_page..@shown_page * rounds_on_page
           if round <= (@last_round else round) {

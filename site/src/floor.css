@@ -16,3 +16,6 @@
   stroke-dasharray: 1 11;
   translate: 0 34px;
 }
+
+.guest { cursor: pointer; }
+.faded { opacity: 0.45; }

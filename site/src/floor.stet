@@ -2,6 +2,7 @@
 import math { pi }
 import ./caller
 import ./dancer { Dancer }
+import ./following
 import ./geometry
 import ./guests
 import ./phrases { Phrase }
@@ -33,7 +34,12 @@ pub view Floor() {
 
 view Tracks() {
   for guest, curve in @curves key guest {
-    <path class="track" d={curve.svg()} style.--hue={guests.hue(guest, caller.sheet.size)}/>
+    <path
+      class="track"
+      class.faded={following.is_faded(guest)}
+      d={curve.svg()}
+      style.--hue={guests.hue(guest, caller.sheet.size)}
+    />
   }
 }
 
@@ -43,7 +49,12 @@ view Guest(guest: Int, curve: geometry.Curve) {
   // A guest who's on the move leans one way and then the other, in time with the beat.
   live lean = if curve.from == curve.to { 0.0 } else { 8.0 * (pi * player.beat).sin() }
 
-  <g class="guest" transform="translate({curve.at(geometry.eased(player.progress)).svg()})">
+  <g
+    class="guest"
+    class.faded={following.is_faded(guest)}
+    on.click={following.toggle(guest)}
+    transform="translate({curve.at(geometry.eased(player.progress)).svg()})"
+  >
     <g transform="scale({geometry.stature(@size)}) rotate({@lean.to_fixed(1)})">
       <Dancer
         guest={guest}

@@ -68,6 +68,11 @@ pub fn hear_round(round: Int) {
   if @mode is :paused { @mode = :playing_one_phrase }
 }
 
+pub fn hear_guest(guest: Int) {
+  Speaker.wake()
+  play(score.voice_of(caller.sheet, @phrase.ring, guest), 0.0)
+}
+
 pub fn start_over() {
   @mode = :paused
   rewind()
@@ -119,9 +124,12 @@ fn sound_beat() {
   current = whole_beats(@beat)
   if @last_beat_sounded == current { return }
   @last_beat_sounded = current
-  if @is_muted { return }
   seconds_late = (@beat - F64(current)) * 60.0 / F64(@tempo)
-  for sound in score.sounds(caller.sheet, @phrase, current) {
+  for sound in score.sounds(caller.sheet, @phrase, current) { play(sound, seconds_late) }
+}
+
+fn play(sound: score.Sound, seconds_late: F64) {
+  if not @is_muted {
     Speaker.play(sound, max(latency_seconds - seconds_late, 0.0))
   }
 }

@@ -29,3 +29,4 @@
 }
 
 .sounding { stroke: white; stroke-width: 3; }
+.faded { opacity: 0.25; }

@@ -1,6 +1,7 @@
 // One round of the chart: the routes through its figures, and below them the melody that it makes.
 import icons { Icon }
 import ./caller
+import ./following
 import ./guests
 import ./player
 import ./routes { Trace }
@@ -54,6 +55,7 @@ view Braid(trace: Trace) {
       for guest in 0..@size {
         <path
           class="route"
+          class.faded={following.is_faded(guest)}
           data-guest={guest}
           d={trace.path(guest)}
           style.--hue={guests.hue(guest, @size)}
@@ -85,6 +87,7 @@ view Bead(guest: Int, place: Int, percent: F64, is_named: Bool) {
 
   <svg
     class="bead"
+    class.faded={following.is_faded(guest)}
     x="{percent}%"
     y={place * row_height}
     style.--hue={guests.hue(guest, caller.sheet.size)}
@@ -103,6 +106,7 @@ view Melody(trace: Trace) {
     for beat, guest in trace.ending.melody() key beat {
       <rect
         class="tone"
+        class.faded={following.is_faded(guest)}
         class.sounding={player.singer == guest and player.phrase.round == trace.round}
         x="{10.0 + 80.0 * F64(beat) / F64(@size)}%"
         y={staff_height - caller.sheet.tune.degree(@size, guest) * staff_height / @size}
