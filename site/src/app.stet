@@ -1,3 +1,4 @@
+import widgets/toasts { ToastList }
 import widgets/tooltips { Tooltips }
 import ./announcement { Announcement }
 import ./call_editor { CallEditor }
@@ -6,6 +7,7 @@ import ./floor { Floor }
 import ./forecast { Forecast }
 import ./guest_editor { GuestEditor }
 import ./synth { Speaker, Synth }
+import ./toolbar { Toolbar }
 import ./transport { Transport }
 
 with Speaker = Synth {}
@@ -19,6 +21,7 @@ view Page() {
           "Every guest carries one note. Call the figures, and hear the tune reshuffle until everybody gets home."
         </p>
       </hgroup>
+      <Toolbar/>
     </header>
     <section class="stage" aria-label="The dance">
       <Floor/>
@@ -32,5 +35,6 @@ view Page() {
     </div>
     <Chart/>
     <Tooltips/>
+    <ToastList/>
   </main>
 }

@@ -1,7 +1,10 @@
 // The caller's sheet, what follows from it, and the ways to change it.
+import router
 import extra/sortable
 import extra/undo { History }
+import widgets/toasts
 import ./figures { Figure, RingSize }
+import ./link
 import ./player
 import ./repertoire
 import ./sheet { Sheet }
@@ -29,13 +32,43 @@ pub fn resize(size: RingSize) { change(it => it.resize(size)) }
 
 pub fn set_tune(tune: Tune) { change(it => it.tune = tune) }
 
+pub fn open(other: Sheet) { change(it => it = other) }
+
 pub fn undo_change() {
-  if @history.undo(edit @sheet) { player.rewind() }
+  var earlier = copy @sheet
+  if @history.undo(edit earlier) { publish(earlier) }
+}
+
+fn change(make_change: fn(edit Sheet)) {
+  var changed = copy @sheet
+  @history.change(edit changed, make_change)
+  publish(changed)
+}
+
+// The address always holds the sheet, so that it can be reloaded or shared.
+fn publish(next: Sheet) {
+  adopt(next)
+  router.replace("#{link.encode(next)}")
 }
 
 // Rounds are counted from the opening, so a dance that has changed starts again from there.
-fn change(make_change: fn(edit Sheet)) {
-  before = @sheet.dance()
-  @history.change(edit @sheet, make_change)
-  if @sheet.dance() != before { player.rewind() }
+fn adopt(next: Sheet) {
+  is_new_dance = next.dance() != @dance
+  @sheet = next
+  if is_new_dance { player.rewind() }
+}
+
+task open_links {
+  restart on router.fragment()
+
+  text = router.fragment()
+  if text == link.encode(@sheet) { return }
+  linked: Sheet? = if text.is_empty() { repertoire.first_steps } else { link.decode(text) }
+  if linked is some(found) {
+    @history.clear()
+    adopt(found)
+  } else {
+    toasts.show("That link doesn't hold a whole dance.", kind: :warning)
+    publish(@sheet)
+  }
 }

@@ -1,0 +1,16 @@
+import test_tabs { css, open_tab, wait }
+import ./helpers { SilentSpeaker, forecast, headline, sung }
+import ./synth { Speaker }
+
+with test_tabs, Speaker = SilentSpeaker {}
+
+test "a mirrored ring sings the opening melody early, and that isn't called a homecoming" {
+  tab = open_tab("/#8.scale.7.cast.mirror.cast.ends")
+  expect forecast(tab) == "Home after 10 rounds" and tab.has_text(css(".reprise"), "round 1:")
+  tab.click("Round 1")
+  expect headline(tab) == "The right tune, the wrong places"
+  wait(3s)
+  expect sung() == "C4 D4 E4 F4 G4 A4 B4 C5" and headline(tab) == "Cast off!"
+  tab.click(css(".choice", showing: "Nobody"))
+  expect tab.count(css(".reprise")) == 0
+}
