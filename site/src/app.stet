@@ -3,6 +3,7 @@ import widgets/tooltips { Tooltips }
 import ./announcement { Announcement }
 import ./call_editor { CallEditor }
 import ./chart { Chart }
+import ./dance_card { DanceCard }
 import ./floor { Floor }
 import ./forecast { Forecast }
 import ./guest_editor { GuestEditor }
@@ -34,6 +35,7 @@ view Page() {
       <GuestEditor/>
     </div>
     <Chart/>
+    <DanceCard/>
     <Tooltips/>
     <ToastList/>
   </main>

@@ -3,6 +3,7 @@ import router
 import extra/sortable
 import extra/undo { History }
 import widgets/toasts
+import ./dance_card
 import ./figures { Figure, RingSize }
 import ./link
 import ./player
@@ -42,6 +43,7 @@ pub fn undo_change() {
 fn change(make_change: fn(edit Sheet)) {
   var changed = copy @sheet
   @history.change(edit changed, make_change)
+  if changed.dance() != @dance { dance_card.stamp(changed.dance()) }
   publish(changed)
 }
 

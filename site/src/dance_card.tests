@@ -1,0 +1,17 @@
+import test_tabs { css, open_tab }
+
+with test_tabs
+
+test "a dare is stamped once, and stays stamped after a reload" {
+  tab = open_tab("/#8.hill.nobody.along")
+  for size in ["14", "12", "14", "8"] { tab.type("Guests", size) }
+  expect tab.count(css(".toast")) == 1
+  tab.reload()
+  expect tab.texts(css(".stamped strong")) == ["Lucky seven"] and tab.is_visible("1 of 6 dares met")
+}
+
+test "somebody else's link earns no stamp, even with a new tune" {
+  tab = open_tab("/#14.hill.nobody.along")
+  tab.type("Tune", "Do re mi")
+  expect tab.is_visible("0 of 6 dares met")
+}
