@@ -18,4 +18,4 @@
 }
 
 .guest { cursor: pointer; }
-.faded { opacity: 0.45; }
+.faded:not(:has(:global(.singing))) { opacity: 0.55; }

@@ -17,7 +17,7 @@ pub fn spot(place: Int, size: RingSize) -> Point {
 }
 
 // Returns how large to draw the dancers, who shrink as the ring fills.
-pub fn stature(size: RingSize) -> F64 { 1.55 - 0.045 * F64(size) }
+pub fn stature(size: RingSize) -> F64 { 1.56 - 0.042 * F64(size) }
 
 // The way from one place to another is a quadratic curve.
 pub data Curve { from: Point, control: Point, to: Point }

@@ -29,4 +29,5 @@
 }
 
 .sounding { stroke: white; stroke-width: 3; }
-.faded { opacity: 0.25; }
+.route.faded { opacity: 0.25; }
+:is(.bead, .tone).faded { fill: oklch(0.55 0.07 var(--hue)); }

@@ -1,0 +1,26 @@
+import test_tabs { css, open_tab }
+import ./helpers { SilentSpeaker }
+
+with test_tabs, Speaker = SilentSpeaker {}
+
+test "the largest dance fits a small phone" {
+  tab = open_tab("/#16.bells.15" + ".cross.cast.star".repeat(4))
+  tab.resize(340, 700)
+  expect tab.count(css(".call")) == 12 and not tab.overflows_horizontally(css("html"))
+}
+
+test "the Dance button is on the first screen of a laptop and of a phone" {
+  (width, height) = each((1280, 680), (390, 740))
+  tab = open_tab("/")
+  tab.resize(width, height)
+  button = tab.bounding_box("Dance")
+  expect button.y + button.height <= F64(height)
+}
+
+test "random presses in the middle of a dance never break the page" {
+  set_time_limit(2m)
+  tab = open_tab("/")
+  tab.set_frame_rate(10)
+  tab.click("Dance")
+  tab.run_random_steps(80)
+}
