@@ -3,11 +3,10 @@
 @palette { color: #f5b942 }
 
 /* The page is a dance at night, so it's dark whatever the device prefers. */
-:root, :root.dark {
+:root.dark {
   --background: #191325;
   --card: #241c35;
   --popover: #2b2240;
-  --sidebar: #241c35;
   --muted: #2f2545;
   --accent: #3a2e55;
   --secondary: #3a2e55;

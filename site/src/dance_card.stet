@@ -1,18 +1,23 @@
 // The dares that this caller has met, which the browser remembers.
 import icons { Icon }
+import json { Json }
 import storage
 import widgets/toasts
 import ./dance { Dance }
 import ./dares { Dare }
 
-live stamps = storage.slot("dares-met", List<Text>())
+// `met` has the dares' names.
+data Stamps { met: List<Text> = [] }
+Stamps is Json
 
-fn is_stamped(dare: Dare) -> Bool { @stamps.value.has(dare.name) }
+live stamps = storage.slot("dance-card", Stamps {})
+
+fn is_stamped(dare: Dare) -> Bool { @stamps.value.met.has(dare.name) }
 
 pub fn stamp(dance: Dance) {
   for dare in dares.met_by(dance) {
     if is_stamped(dare) { continue }
-    @stamps.change(it => it.push(dare.name))
+    @stamps.change(it => it.met.push(dare.name))
     toasts.show("Stamped on your dance card: {dare.title}", kind: :success)
   }
 }

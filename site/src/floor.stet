@@ -43,6 +43,7 @@ view Tracks() {
   }
 }
 
+// A click is a shortcut for the guest's Follow button, which the keyboard can reach.
 view Guest(guest: Int, curve: geometry.Curve) {
   live size = caller.sheet.size
 
@@ -51,6 +52,7 @@ view Guest(guest: Int, curve: geometry.Curve) {
 
   <g
     class="guest"
+    role="presentation"
     class.faded={following.is_faded(guest)}
     on.click={following.toggle(guest)}
     transform="translate({curve.at(geometry.eased(player.progress)).svg()})"
