@@ -60,3 +60,14 @@ test "a dance that never gets home has no last page" {
   for _ in 0..3 { tab.click("Next page") }
   expect first_shown(tab) == "Round 36" and tab.count(css(".round-chart .home")) == 0
 }
+
+test "the playhead and the floor's tracks show the figure that's about to be danced" {
+  tab = open_tab("/")
+  tab.click("Step")
+  tab.click("Step")
+  wait(2s)
+  expect tab.attribute(in_round(1, ".playhead"), "x") == "25%"
+
+  // Bo has swapped up to the head, and crosses to the foot.
+  expect tab.count(css(".track[d='M 0.0 -220.0 Q 167.2 0.0 0.0 220.0']")) == 1
+}

@@ -4,18 +4,24 @@ import ./ring { Ring }
 
 pub data Dance { size: RingSize, figures: List<Figure>, left_footed: Int? = none }
 
-// Returns the ring after the first `count` figures of a round that begins with `start`.
-pub fn Dance.after_figures(self, start: Ring, count: Int) -> Ring {
-  require 0 <= count <= @figures.size
-  claim result.size == start.size
+fn Dance.after_round(self, start: Ring) -> Ring {
+  claim result == after_figures(self, start, @figures.size)
 
   var ring = copy start
-  for figure in @figures[..count] { ring = ring.after(figure, @left_footed) }
+  for done, figure in @figures {
+    invariant ring == after_figures(self, start, done)
+
+    ring = ring.after(figure, @left_footed)
+  }
 
   ring
 }
 
-pub fn Dance.after_round(self, start: Ring) -> Ring { @after_figures(start, @figures.size) }
+// A round is each of the figures once, in the order that they were called.
+spec fn after_figures(dance: Dance, start: Ring, count: Int) -> Ring {
+  if not (1 <= count <= dance.figures.size) { return start }
+  after_figures(dance, start, count - 1).after(dance.figures[count - 1], dance.left_footed)
+}
 
 // This is what "the ring after so many rounds" means in the claims below.
 spec fn danced(dance: Dance, rounds: Int) -> Ring {

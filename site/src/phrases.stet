@@ -37,7 +37,12 @@ pub fn Phrase.next(self, dance: Dance) -> Phrase {
   }
 }
 
-pub fn Phrase.is_homecoming(self) -> Bool { @part is :song and @round >= 1 and @ring.is_home() }
+pub fn Phrase.is_homecoming(self) -> Bool {
+  // Nobody is told that they're home while anything differs from the opening.
+  claim if result { @ring == Ring.opening(@ring.size) }
+
+  @part is :song and @round >= 1 and @ring.is_home()
+}
 
 pub fn Phrase.beats(self) -> Int {
   if @part is :song { @ring.size } else { beats_in_figure }

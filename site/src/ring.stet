@@ -91,6 +91,8 @@ spec fn has_danced(from: Ring, to: Ring, figure: Figure, way: Way) -> Bool {
 pub fn Ring.melody(self) -> List<Int> { List.filled_by(@size, beat => @guests[@lit_place(beat)]) }
 
 pub fn Ring.sings_opening_melody(self) -> Bool {
+  claim result == (@melody() == Ring.opening(@size).melody())
+
   for beat in 0..@size {
     if @guests[@lit_place(beat)] != beat { return false }
   }
