@@ -8,11 +8,7 @@ fn Dance.after_round(self, start: Ring) -> Ring {
   claim result == after_figures(self, start, @figures.size)
 
   var ring = copy start
-  for done, figure in @figures {
-    invariant ring == after_figures(self, start, done)
-
-    ring = ring.after(figure, @left_footed)
-  }
+  for figure in @figures { ring = ring.after(figure, @left_footed) }
 
   ring
 }
