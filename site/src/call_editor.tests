@@ -54,3 +54,11 @@ test "an empty round never announces a homecoming" {
   wait(5s)
   expect headline(tab) == "The opening melody"
 }
+
+test "a figure's button draws just the dancers that it moves" {
+  tab = open_tab("/")
+  moving = "[aria-label='Call Head to foot'] g:not(.still)"
+  expect tab.count(css(moving)) == 2
+  expect tab.attribute(css("{moving}:first-child path"), "d")
+    == "M 0.0 -220.0 Q 167.2 0.0 0.0 220.0"
+}

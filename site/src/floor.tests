@@ -10,3 +10,10 @@ test "eight guests stand clockwise from the head, each wearing a note" {
   expect tab.attribute(css(".guest", showing: "Cleo"), "transform") == "translate(220.0 0.0)"
   expect tab.texts(css(".guest:has(.party-hat) .name")) == ["Finn"]
 }
+
+test "a guest's rug is at their home, in their color" {
+  tab = open_tab("/")
+  rug = tab.attribute(css(".rug[transform^='translate(220.0 0.0)']"), "style") else ""
+  expect rug.contains("--hue: 102")
+  expect tab.attribute(css(".figurine", showing: "G4"), "style") == rug
+}

@@ -46,9 +46,11 @@ test "the guest in the beam is the one who sings, whichever way it goes" {
   tab.click("Dance")
   wait(540ms)
   expect tab.attribute(css(".beam"), "transform") == "rotate(90.0)"
+  expect tab.attribute(css(".arrow"), "transform") == "scale(1 1)"
   expect tab.texts(css(".guest:has(.singing) .name")) == ["Cleo"]
   wait(5s)
   expect tab.attribute(css(".beam"), "transform") == "rotate(270.0)"
+  expect tab.attribute(css(".arrow"), "transform") == "scale(-1 1)"
   expect tab.texts(css(".guest:has(.singing) .name")) == ["Finn"]
 }
 
