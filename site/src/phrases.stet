@@ -38,8 +38,8 @@ pub fn Phrase.next(self, dance: Dance) -> Phrase {
 }
 
 pub fn Phrase.is_homecoming(self) -> Bool {
-  // Nobody is told that they're home while anything differs from the opening.
-  claim if result { @ring == Ring.opening(@ring.size) }
+  // Nobody is told that they're home in mid-round, or while anything differs from the opening.
+  claim if result { @part is :song and @ring == Ring.opening(@ring.size) }
 
   @part is :song and @round >= 1 and @ring.is_home()
 }
