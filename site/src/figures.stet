@@ -27,6 +27,10 @@ pub fn Figure.destination(self, way: Way, size: RingSize, place: Int) -> Int {
   require 0 <= place < size
   claim 0 <= result < size
 
+  // A figure goes as it's described, and its reverse makes the same journeys backward.
+  claim if way is :as_called { is_as_described(self, size, place, result) }
+  claim if way is :reversed { is_as_described(self, size, result, place) }
+
   // Nobody lingers at the head, so whoever stands there after a figure has just reached it.
   claim if place == head { result != head }
 
@@ -43,6 +47,27 @@ pub fn Figure.destination(self, way: Way, size: RingSize, place: Int) -> Int {
     :star => wrap(wheel(wrap(place + 1, size), 3, forward) - 1, size)
     :ends => if place == head or place == foot { foot - place } else { place }
     :cast => wheel(place, foot + 1, -forward)
+  }
+}
+
+// This is each figure's description again, as a test of one dancer's journey. It shares no
+// arithmetic with `destination`, so that one slip can't change both.
+spec fn is_as_described(figure: Figure, size: RingSize, from: Int, to: Int) -> Bool {
+  foot = size / 2
+  last = size - 1
+  steps_clockwise = if to >= from { to - from } else { size + to - from }
+  is_same_couple = from / 2 == to / 2
+  match figure {
+    :partners => is_same_couple and to != from
+    :cross => 2 * steps_clockwise == size
+    :along => steps_clockwise == 2
+    :corners => (steps_clockwise == 1 or steps_clockwise == last) and not is_same_couple
+    :chain => steps_clockwise == if from % 2 == 0 { 2 } else { size - 2 }
+    :mirror => from + to == last
+    :star => to
+      == if from == last { 0 } else if from == 0 { 1 } else if from == 1 { last } else { from }
+    :ends => to == if from == 0 { foot } else if from == foot { 0 } else { from }
+    :cast => to == if from == 0 { foot } else if from <= foot { from - 1 } else { from }
   }
 }
 

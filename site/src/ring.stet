@@ -54,6 +54,8 @@ pub fn Ring.place_of(self, guest: Int) -> Int {
 
 // Returns the way that the next figure will be danced.
 pub fn Ring.next_way(self, left_footed: Int?) -> Way {
+  claim (result is :reversed) == (left_footed == @guests[0])
+
   if left_footed == @guests[head] { :reversed } else { :as_called }
 }
 
@@ -88,7 +90,15 @@ spec fn has_danced(from: Ring, to: Ring, figure: Figure, way: Way) -> Bool {
 }
 
 // Returns the guests in the order that the spotlight reaches them, starting at the head.
-pub fn Ring.melody(self) -> List<Int> { List.filled_by(@size, beat => @guests[@lit_place(beat)]) }
+pub fn Ring.melody(self) -> List<Int> {
+  claim if @direction is :clockwise { result == @guests }
+  claim if @direction is :counterclockwise { result == [@guests[0]] + @guests[1..].reversed() }
+
+  // Nobody's note is dropped or sung twice.
+  claim result.size == @size and every guest in 0..@size { result.has(guest) }
+
+  List.filled_by(@size, beat => @guests[@lit_place(beat)])
+}
 
 pub fn Ring.sings_opening_melody(self) -> Bool {
   claim result == (@melody() == Ring.opening(@size).melody())
