@@ -1,3 +1,5 @@
+import ./plain
+
 test "without left feet, a homecoming is the least common multiple of the routes' lengths" {
   expect Dance { size: 8, figures: [:partners] }.homecoming() == 2
   expect Dance { size: 8, figures: [:along] }.homecoming() == 4
@@ -31,30 +33,42 @@ test "the opening melody comes back at the homecoming, or sooner if the ring is 
   expect mirrored.reprise() == 1 and mirrored.homecoming() == 10
 }
 
-// This follows each guest's place, where the ring keeps each place's guest. The left-footed guest
-// is back within 16 rounds or never, a shuffle of the other 15 repeats within 105 goes, and the
-// spotlight can double that.
-fn plain_homecoming(dance: Dance) -> Int? {
-  homes = List.filled_by(dance.size, guest => Int(guest))
-  var places = copy homes, reversals = 0
-  for round in 1..=16 * 105 * 2 {
-    for figure in dance.figures {
-      trips = dance.left_footed is some(guest) and places[guest] == 0
-      if trips { reversals += 1 }
-      for edit place in places {
-        place = figure.destination(if trips { :reversed } else { :as_called }, dance.size, place)
-      }
-    }
-
-    if places == homes and reversals % 2 == 0 { return round }
-  }
-
-  none
-}
-
 type FewFigures = List<Figure> where it.size <= 5
 
+fn expect_plain_answers(dance: Dance) {
+  expect dance.homecoming() == plain.homecoming(dance)
+  expect dance.reprise() == plain.reprise(dance)
+}
+
 test "the search agrees with a plain model" (size: RingSize, calls: FewFigures, guest: u8?) {
-  dance = Dance { size, figures: calls, left_footed: guest.map(number => Int(number) % size) }
-  expect dance.homecoming() == plain_homecoming(dance)
+  expect_plain_answers(Dance {
+    size,
+    figures: calls,
+    left_footed: guest.map(number => Int(number) % size),
+  })
+}
+
+test "each figure by itself agrees with the model, for every ring and every pair of left feet" {
+  size: RingSize = each(8, 10, 12, 14, 16)
+  for figure in Figure.all {
+    for guest in 0..=size {
+      dance = Dance {
+        size,
+        figures: [figure],
+        left_footed: if guest < size { guest } else { none },
+      }
+
+      expect_plain_answers(dance)
+      for round, expected in plain.rounds(dance) {
+        ring = dance.after_rounds(round)
+        expect ring.guests == expected.guests and ring.melody() == expected.melody()
+      }
+    }
+  }
+}
+
+test "a dance of hundreds of rounds agrees with the model" {
+  dance = Dance { size: 16, figures: [:along, :corners, :star], left_footed: 0 }
+  expect_plain_answers(dance)
+  expect dance.homecoming() == 420
 }
