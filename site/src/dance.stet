@@ -2,6 +2,8 @@
 import ./figures { Figure, RingSize }
 import ./ring { Ring }
 
+part proofs/dance
+
 pub data Dance { size: RingSize, figures: List<Figure>, left_footed: Int? = none }
 
 fn Dance.after_round(self, start: Ring) -> Ring {
@@ -15,12 +17,16 @@ fn Dance.after_round(self, start: Ring) -> Ring {
 
 // A round is each of the figures once, in the order that they were called.
 spec fn after_figures(dance: Dance, start: Ring, count: Int) -> Ring {
+  claim result.size == start.size
+
   if not (1 <= count <= dance.figures.size) { return start }
   after_figures(dance, start, count - 1).after(dance.figures[count - 1], dance.left_footed)
 }
 
 // This is what "the ring after so many rounds" means in the claims below.
 spec fn danced(dance: Dance, rounds: Int) -> Ring {
+  claim result.size == dance.size
+
   if rounds <= 0 { Ring.opening(dance.size) } else { dance.after_round(danced(dance, rounds - 1)) }
 }
 
@@ -86,13 +92,26 @@ spec fn is_first_round(dance: Dance, goal: Goal, found: Int?) -> Bool {
 // each time that the count of rounds has doubled (Brent's method).
 fn Dance.first_round(self, goal: Goal) -> Int? {
   claim is_first_round(self, goal, result)
+  claim terminates
 
+  proof some_ring_repeats(self)
+  spec again = repeat_round(self)
+  spec period = again - loop_start(self)
   var round = 0, ring = Ring.opening(@size)
   var landmark_round = 0, landmark = copy ring
   loop {
     invariant 0 <= landmark_round <= round
     invariant ring == danced(self, round) and landmark == danced(self, landmark_round)
     invariant every earlier in 1..=round { not goal.is_met(danced(self, earlier)) }
+
+    // Once the landmark is in the loop, and a whole lap fits before its next move, it's met again.
+    invariant round <= 2 * landmark_round and landmark_round <= 2 * again
+    invariant if landmark_round >= again { round < landmark_round + period }
+    decreases 4 * again - round
+
+    prove if landmark_round >= again { danced(self, landmark_round + period) == landmark } by {
+      repeats(self, loop_start(self), again, landmark_round - loop_start(self))
+    }
 
     round += 1
     ring = @after_round(ring)

@@ -6,7 +6,9 @@ import ./figures { Figure }
 // `guests` has the guest in each place.
 pub data PlainRing { guests: List<Int>, is_backward: Bool = false }
 
-pub fn opening(size: Int) -> PlainRing { PlainRing { guests: List.filled_by(size, guest => guest) } }
+pub fn opening(size: Int) -> PlainRing {
+  PlainRing { guests: List.filled_by(size, guest => guest) }
+}
 
 // Returns a figure as circles of places. In each circle, everybody moves on to the next place.
 fn circles(figure: Figure, size: Int) -> List<List<Int>> {

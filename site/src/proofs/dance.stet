@@ -1,0 +1,81 @@
+// Why the search in dance.stet comes to an end: there are only so many rings, so one of them has to
+// come up twice, and the dance goes round in a loop from there.
+part of dance
+
+// There are fewer rings than this, since each has its own number below it.
+spec fn ring_limit(size: RingSize) -> Int { 2 * 16.power(size) }
+
+// Reads the direction and then the first `count` guests as the digits of a number.
+spec fn number_of(ring: Ring, count: Int) -> Int {
+  claim if 0 <= count <= ring.size { 0 <= result < 2 * 16.power(count) }
+
+  if not (1 <= count <= ring.size) {
+    return if ring.direction is :clockwise { 0 } else { 1 }
+  }
+
+  16 * number_of(ring, count - 1) + ring.guests[count - 1]
+}
+
+proof fn numbers_differ(a: Ring, b: Ring, count: Int) {
+  require a.size == b.size and 0 <= count <= a.size and number_of(a, count) == number_of(b, count)
+  claim a.direction == b.direction
+    and every place in 0..count { a.guests[place] == b.guests[place] }
+
+  if count > 0 { numbers_differ(a, b, count - 1) }
+}
+
+// Returns the latest round before `before` that ends with the same ring as `round`, or -1.
+spec fn same_as(dance: Dance, round: Int, before: Int) -> Int {
+  claim if result >= 0 {
+    result < before and danced(dance, result) == danced(dance, round)
+  }
+
+  claim if result < 0 {
+    every other in 0..before { danced(dance, other) != danced(dance, round) }
+  }
+
+  if before <= 0 { return -1 }
+  if danced(dance, before - 1) == danced(dance, round) {
+    before - 1
+  } else {
+    same_as(dance, round, before - 1)
+  }
+}
+
+// Returns a round below `limit` whose ring has come up before, or -1.
+spec fn repeat_below(dance: Dance, limit: Int) -> Int {
+  claim if result >= 0 { result < limit and same_as(dance, result, result) >= 0 }
+  claim if result < 0 {
+    every round in 0..limit { same_as(dance, round, round) < 0 }
+  }
+
+  if limit <= 0 { return -1 }
+  if same_as(dance, limit - 1, limit - 1) >= 0 { limit - 1 } else { repeat_below(dance, limit - 1) }
+}
+
+spec fn repeat_round(dance: Dance) -> Int { repeat_below(dance, ring_limit(dance.size) + 1) }
+
+spec fn loop_start(dance: Dance) -> Int { same_as(dance, repeat_round(dance), repeat_round(dance)) }
+
+proof fn some_ring_repeats(dance: Dance) {
+  claim 0 <= loop_start(dance) < repeat_round(dance)
+  claim danced(dance, loop_start(dance)) == danced(dance, repeat_round(dance))
+
+  limit = ring_limit(dance.size)
+  if repeat_round(dance) < 0 {
+    rounds = range_list(0, limit + 1)
+    prove every later in 0..=limit {
+      every earlier in 0..later {
+        number_of(danced(dance, earlier), dance.size) != number_of(danced(dance, later), dance.size)
+      }
+    } by {
+      prove same_as(dance, later, later) < 0
+      if number_of(danced(dance, earlier), dance.size)
+          == number_of(danced(dance, later), dance.size) {
+        numbers_differ(danced(dance, earlier), danced(dance, later), dance.size)
+      }
+    }
+
+    pigeonhole_in_range(rounds, round => number_of(danced(dance, round), dance.size), 0, limit)
+  }
+}
