@@ -57,6 +57,9 @@ pub fn Dance.homecoming(self) -> Int? {
     every round: Int { round < 1 or not danced(self, round).is_home() }
   }
 
+  // Only left feet can strand a ring, so the forecast always has somebody to blame.
+  claim if @left_footed is none { result is not none }
+
   @first_round(:home)
 }
 
@@ -92,6 +95,7 @@ spec fn is_first_round(dance: Dance, goal: Goal, found: Int?) -> Bool {
 // each time that the count of rounds has doubled (Brent's method).
 fn Dance.first_round(self, goal: Goal) -> Int? {
   claim is_first_round(self, goal, result)
+  claim if goal is :home and @left_footed is none { result is not none }
   claim terminates
 
   proof some_ring_repeats(self)
@@ -121,6 +125,7 @@ fn Dance.first_round(self, goal: Goal) -> Int? {
         loop_misses_goal(self, goal, landmark_round, round, later)
       }
 
+      proof if @left_footed is none { repeats_from_opening(self, landmark_round, round) }
       return none
     }
 

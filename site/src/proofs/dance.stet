@@ -79,3 +79,40 @@ proof fn some_ring_repeats(dance: Dance) {
     pigeonhole_in_range(rounds, round => number_of(danced(dance, round), dance.size), 0, limit)
   }
 }
+
+// Without left feet, different rings stay different. So the loop has to pass through the opening.
+proof fn repeats_from_opening(dance: Dance, first: Int, again: Int) {
+  require dance.left_footed is none
+  require 0 <= first < again and danced(dance, first) == danced(dance, again)
+  claim danced(dance, again - first) == danced(dance, 0)
+
+  if first > 0 {
+    figures_merge_no_rings(
+      dance,
+      danced(dance, first - 1),
+      danced(dance, again - 1),
+      dance.figures.size,
+    )
+    repeats_from_opening(dance, first - 1, again - 1)
+  }
+}
+
+proof fn figures_merge_no_rings(dance: Dance, a: Ring, b: Ring, count: Int) {
+  require dance.left_footed is none and 0 <= count <= dance.figures.size
+  require after_figures(dance, a, count) == after_figures(dance, b, count)
+  claim a == b
+
+  if count > 0 {
+    figure_merges_no_rings(
+      after_figures(dance, a, count - 1),
+      after_figures(dance, b, count - 1),
+      dance.figures[count - 1],
+    )
+    figures_merge_no_rings(dance, a, b, count - 1)
+  }
+}
+
+proof fn figure_merges_no_rings(a: Ring, b: Ring, figure: Figure) {
+  require a.after(figure, none) == b.after(figure, none)
+  claim a == b
+}
