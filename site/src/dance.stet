@@ -24,10 +24,15 @@ spec fn after_figures(dance: Dance, start: Ring, count: Int) -> Ring {
 }
 
 // This is what "the ring after so many rounds" means in the claims below.
-spec fn danced(dance: Dance, rounds: Int) -> Ring {
+pub spec fn danced(dance: Dance, rounds: Int) -> Ring {
   claim result.size == dance.size
 
   if rounds <= 0 { Ring.opening(dance.size) } else { dance.after_round(danced(dance, rounds - 1)) }
+}
+
+// This is the ring in the middle of a round, once `step` of its figures are done.
+pub spec fn ring_at(dance: Dance, round: Int, step: Int) -> Ring {
+  if round <= 0 { danced(dance, 0) } else { after_figures(dance, danced(dance, round - 1), step) }
 }
 
 pub fn Dance.after_rounds(self, rounds: Int) -> Ring {

@@ -64,8 +64,8 @@ spec fn is_as_described(figure: Figure, size: RingSize, from: Int, to: Int) -> B
     :corners => (steps_clockwise == 1 or steps_clockwise == last) and not is_same_couple
     :chain => steps_clockwise == if from % 2 == 0 { 2 } else { size - 2 }
     :mirror => from + to == last
-    :star => to
-      == if from == last { 0 } else if from == 0 { 1 } else if from == 1 { last } else { from }
+    :star if from == last => to == 0
+    :star => to == if from == 0 { 1 } else if from == 1 { last } else { from }
     :ends => to == if from == 0 { foot } else if from == foot { 0 } else { from }
     :cast => to == if from == 0 { foot } else if from <= foot { from - 1 } else { from }
   }

@@ -1,8 +1,10 @@
+import ./plain
+
 fn parts(dance: Dance, count: Int) -> List<(Int, Part)> {
   var phrase = song(dance, 0), found = List<(Int, Part)>()
   for _ in 0..count {
     found.push((phrase.round, phrase.part))
-    phrase = phrase.next(dance)
+    phrase = phrase.next()
   }
 
   found
@@ -36,9 +38,21 @@ test "every guest begins a phrase where they ended the last" (
 
   var phrase = song(dance, 0)
   for _ in 0..24 {
-    next = phrase.next(dance)
+    next = phrase.next()
     for guest in 0..size { expect phrase.journey(guest).1 == next.journey(guest).0 }
     if next.part is :song { expect next == song(dance, next.round) }
     phrase = next
   }
+}
+
+test "a long performance sings the model's rings, however it gets to them, and then bows" {
+  dance = Dance { size: 16, figures: [:along, :corners, :star], left_footed: 0 }
+  var phrase = song(dance, 0), rings = List<List<Int>>()
+  while phrase.part is not :bow and phrase.round <= 420 {
+    if phrase.part is :song { rings.push(phrase.ring.guests) }
+    phrase = phrase.next()
+  }
+
+  expect phrase.round == 420 and rings == plain.rounds(dance).map(ring => ring.guests)
+  for round in [1, 61, 257, 419, 420] { expect song(dance, round).ring.guests == rings[round] }
 }

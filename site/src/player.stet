@@ -57,7 +57,7 @@ pub fn toggle() {
 // Plays to the end of the phrase. Asking again before then skips to the next one.
 pub fn step() {
   Speaker.wake()
-  if @mode is :playing_one_phrase { begin(@phrase.next(caller.dance)) }
+  if @mode is :playing_one_phrase { begin(@phrase.next()) }
   if not @is_over { @mode = :playing_one_phrase }
 }
 
@@ -113,7 +113,7 @@ fn advance(beats: F64) {
   @beat += beats
   overrun = @beat - F64(@phrase.beats())
   if overrun >= 0.0 {
-    begin(@phrase.next(caller.dance))
+    begin(@phrase.next())
     if @mode is :playing { @beat = overrun } else { @mode = :paused }
   }
 
