@@ -55,6 +55,8 @@ fn publish(next: Sheet) {
 
 // Rounds are counted from the opening, so a dance that has changed starts again from there.
 fn adopt(next: Sheet) {
+  claim if next.dance() != (old @sheet).dance() { player.rewind called }
+
   is_new_dance = next.dance() != @dance
   @sheet = next
   if is_new_dance { player.rewind() }

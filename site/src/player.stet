@@ -20,6 +20,9 @@ const latency_seconds = 0.05
 
 pub var phrase = phrases.song(repertoire.first_steps.dance(), 0)
 
+// A phrase is proved right for its own dance. This checks that it's the one in the forecast.
+tested claim @phrase.dance == caller.dance
+
 // This is how many beats of the phrase have gone by.
 pub var beat = 0.0
 

@@ -1,0 +1,63 @@
+import test_tabs { BrowserTab, becomes_true, css, open_tab }
+import ./helpers { SilentSpeaker, called, detail, forecast, headline }
+import ./synth { Speaker }
+
+with test_tabs, Speaker = SilentSpeaker {}
+
+type Change = left_feet | no_left_feet | figure | guests | ready_made | link | undo
+
+fn make(change: Change, tab: BrowserTab) {
+  match change {
+    :left_feet => tab.click(css(".choice", showing: "Dev"))
+    :no_left_feet => tab.click(css(".choice", showing: "Nobody"))
+    :figure => tab.click("Remove Two along")
+    :guests => tab.type("Guests", "12")
+    :ready_made => {
+      tab.click("Try a dance")
+      tab.click("The Bell Ringers' Braid")
+    }
+    :link => tab.visit("/#8.hill.nobody.star")
+    :undo => tab.click("Undo")
+  }
+}
+
+test "every kind of change in mid-dance starts again from the opening" {
+  change = each(Change.all)
+  tab = open_tab("/#8.hill.0.partners.cross.along")
+  tab.click(css(".choice", showing: "Finn"))
+  tab.click("Round 1")
+  expect headline(tab) == "The tune, reshuffled"
+  make(change, tab)
+  expect headline(tab) == "The opening melody"
+}
+
+test "after the left feet change hands in mid-dance, the bow comes in the new forecast's round" {
+  tab = open_tab("/")
+  tab.set_frame_rate(10)
+  tab.type("Tempo", "500")
+  tab.click("Dance")
+  expect becomes_true(10s, () => detail(tab).starts_with("Round 2 of 4 "))
+  make(:left_feet, tab)
+  expect forecast(tab) == "Home after 8 rounds"
+  expect becomes_true(30s, () => headline(tab) == "Everybody's home. Take a bow!")
+  expect detail(tab) == "Round 8 of 8 · 8 of 8 in place · spotlight clockwise"
+}
+
+test "Undo doesn't reach back past a link that was opened" {
+  tab = open_tab("/")
+  tab.click("Call Mirror")
+  expect tab.is_enabled("Undo")
+  tab.visit("/#10.bells.nobody.star")
+  expect called(tab) == ["Star of three"] and tab.is_disabled("Undo")
+}
+
+test "a damaged link leaves the dance, its place and its Undo as they were" {
+  tab = open_tab("/")
+  tab.click("Remove Two along")
+  tab.click("Round 1")
+  tab.visit("/#10.bells.nobody.sta")
+  expect tab.is_visible("That link doesn't hold a whole dance.")
+  expect tab.address() == "/#8.hill.5.partners.cross" and detail(tab).starts_with("Round 1 ")
+  tab.click("Undo")
+  expect called(tab) == ["Swap partners", "Cross the circle", "Two along"]
+}
