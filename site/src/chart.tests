@@ -1,5 +1,7 @@
 import test_tabs { BrowserTab, css, open_tab, wait }
+import ./dance { Dance }
 import ./helpers { SilentSpeaker, headline, standing, sung }
+import ./plain
 import ./synth { Speaker }
 
 with test_tabs, Speaker = SilentSpeaker {}
@@ -70,4 +72,32 @@ test "the playhead and the floor's tracks show the figure that's about to be dan
 
   // Bo has swapped up to the head, and crosses to the foot.
   expect tab.count(css(".track[d='M 0.0 -220.0 Q 167.2 0.0 0.0 220.0']")) == 1
+}
+
+// The scale tune gives each guest the next of these notes.
+const scale = ["C4", "D4", "E4", "F4", "G4", "A4", "B4", "C5", "D5", "E5"]
+
+test "every page of a large ring's chart has the model's rings, melodies and stumbles" {
+  dance = Dance { size: 10, figures: [:cast, :chain], left_footed: 0 }
+  rings = plain.rounds(dance)
+  tab = open_tab("/#10.scale.0.cast.chain")
+  for round, ring in rings {
+    if round > 0 and round % 12 == 0 { tab.click("Next page") }
+    expect tab.attribute(css("[data-round='{round}']"), "aria-description")
+      == ring.melody().map(guest => scale[guest]).join(" ")
+    expect tab.count(in_round(round, ".backward")) == if ring.is_backward { 1 } else { 0 }
+    expect tab.count(in_round(round, ".home")) == if round == rings.size - 1 { 1 } else { 0 }
+    if round == 0 { continue }
+
+    start = rings[round - 1]
+    middle = start.after(:cast, 0)
+    expect tab.texts(in_round(round, ".bead"))
+      == ring.guests.map(guest => "{Char(u8(guest) + 'A')}")
+    expect tab.count(in_round(round, ".stumble")) == [start, middle].count(it => it.guests[0] == 0)
+    (a, b, c) = (start.place_of(9), middle.place_of(9), ring.place_of(9))
+    expect tab.attribute(in_round(round, "[data-guest='9']"), "d")
+      == "M 0 {a} C 0.5 {a} 0.5 {b} 1 {b} C 1.5 {b} 1.5 {c} 2 {c} h 1"
+  }
+
+  expect rings.size == 61 and tab.is_disabled("Next page")
 }

@@ -42,6 +42,8 @@ pub fn PlainRing.after(self, figure: Figure, left_footed: Int?) -> PlainRing {
   PlainRing { guests, is_backward: @is_backward != trips }
 }
 
+pub fn PlainRing.place_of(self, guest: Int) -> Int { @guests.find(guest) else panic("not dancing") }
+
 pub fn PlainRing.melody(self) -> List<Int> {
   if @is_backward { [@guests[0]] + @guests[1..].reversed() } else { @guests }
 }
