@@ -1,0 +1,58 @@
+// Runs in the page before its own script. It presses Dance, and posts what the speakers would have
+// played. The frames and the audio share a clock that only this script moves, so a slow machine
+// records the same sound as a fast one.
+const sampleRate = 22050
+const seconds = 7.5
+
+// These frames seldom fall on a beat, which the page has to make up for.
+const frameMs = 1000 / 37
+
+let now = 0
+let frameCallbacks = new Map()
+let lastFrameId = 0
+window.requestAnimationFrame = callback => {
+  frameCallbacks.set(++lastFrameId, callback)
+  return lastFrameId
+}
+window.cancelAnimationFrame = id => frameCallbacks.delete(id)
+
+let context
+let isResumed = false
+window.AudioContext = class extends OfflineAudioContext {
+  constructor() {
+    super(2, seconds * sampleRate, sampleRate)
+    context = this
+  }
+  get currentTime() { return now / 1000 }
+  async resume() { isResumed = true }
+}
+
+const onsets = new Set()
+const start = OscillatorNode.prototype.start
+OscillatorNode.prototype.start = function (when) {
+  onsets.add(when)
+  start.call(this, when)
+}
+
+const letPageRun = () => new Promise(resolve => setTimeout(resolve))
+
+async function record() {
+  const findButton = () => document.querySelector("button.play")
+  while (!findButton()) await letPageRun()
+  await letPageRun()
+  findButton().click()
+  for (; now < seconds * 1000; now += frameMs) {
+    await letPageRun()
+    const due = frameCallbacks
+    frameCallbacks = new Map()
+    for (const callback of due.values()) callback(now)
+  }
+
+  const audio = await context.startRendering()
+  const [left, right] = [0, 1].map(channel => [...audio.getChannelData(channel)])
+  return { sampleRate, left, right, isResumed, onsets: [...onsets] }
+}
+
+record()
+  .catch(error => ({ error: String(error) }))
+  .then(recording => fetch("/recording", { method: "POST", body: JSON.stringify(recording) }))
