@@ -1,5 +1,5 @@
 // Puzzles for a caller who has the hang of it.
-import ./dance { Dance }
+import ./dance { Dance, danced }
 
 pub table Dare | title: Str       | goal: Str {
   seven        | "Lucky seven"    | "Get home in exactly 7 rounds."
@@ -11,9 +11,27 @@ pub table Dare | title: Str       | goal: Str {
 }
 
 pub fn met_by(dance: Dance) -> List<Dare> {
+  claim every dare: Dare { result.has(dare) == is_earned(dare, dance) }
+
   if dance.figures.is_empty() { return [] }
   homecoming = dance.homecoming()
   Dare.all.filter(dare => dare.is_met(dance, homecoming))
+}
+
+// This is each dare's goal again, with the numbers that the card shows.
+spec fn is_earned(dare: Dare, dance: Dance) -> Bool {
+  if dance.figures.is_empty() { return false }
+  home = dance.homecoming()
+  match dare {
+    :seven => home == 7
+    :errand => home == 1 and dance.figures.all_distinct(figure => figure)
+    :accident => home is some(rounds)
+      and Dance { ..dance, left_footed: none }.homecoming() is some(without)
+      and rounds < without
+    :long_night => dance.size == 8 and (home else 0) >= 50
+    :dawn => (home else 0) >= 400
+    :impostors => dance.reprise() is some(round) and not danced(dance, round).is_home()
+  }
 }
 
 fn Dare.is_met(self, dance: Dance, homecoming: Int?) -> Bool {

@@ -18,5 +18,10 @@ test "near misses and ready-made dances meet none" {
 
   // 49 rounds
   expect met_by(Dance { size: 8, figures: [:chain, :cast], left_footed: 0 }).is_empty()
+
+  // 390 rounds, and then 50 with too many guests
+  expect met_by(Dance { size: 16, figures: [:chain, :cast], left_footed: 0 }).is_empty()
+  expect not met_by(Dance { size: 16, figures: [:cross, :along, :cast], left_footed: 0 })
+    .has(:long_night)
   for piece in repertoire.pieces { expect met_by(piece.sheet.dance()).is_empty() }
 }

@@ -21,6 +21,17 @@ const chord = [0, 2, 4, 7]
 const roots = [4, 3, 5, 1]
 
 pub fn sounds(sheet: Sheet, phrase: Phrase, beat: Int) -> List<Sound> {
+  // On each beat of a song, the guest in the spotlight sings their own note, and nobody else sings.
+  claim if phrase.part is :song {
+    result.size >= 1
+      and result[0].instrument == Instrument.guest(sheet.tune.voice)
+      and result[0].pitch == sheet.pitch(phrase.ring.melody()[beat])
+  }
+
+  claim every i, sound in result {
+    (sound.instrument is :guest(_)) == (phrase.part is :song and i == 0)
+  }
+
   match phrase.part {
     :song => [voice_of(sheet, phrase.ring, phrase.ring.melody()[beat])] + bass_line(sheet, 0, beat)
     :figure(_, way) =>

@@ -59,3 +59,10 @@ test "pitches are tuned to A at 440 hertz" {
   expect Sound { instrument: :bass, pitch: 69 }.hertz() == 440.0
   expect Sound { instrument: :bass, pitch: 60 }.hertz().to_fixed(2) == "261.63"
 }
+
+test "a guest is heard from the side where they stand now, and not from their home" {
+  sheet = Sheet(12, [:cross], none, :hill)
+  ring = Ring.opening(12).after(:cross, none)
+  pans = [6, 7, 9, 0, 3].map(guest => (voice_of(sheet, ring, guest).pan * 100.0).round())
+  expect pans == [0.0, 35.0, 70.0, 0.0, -70.0]
+}

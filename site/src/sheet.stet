@@ -27,6 +27,10 @@ pub fn Sheet.new(size: RingSize, called: [Figure], left_footed: Int?, tune: Tune
 }
 
 pub fn Sheet.dance(self) -> Dance {
+  claim result.size == @size and result.left_footed == @left_footed
+  claim result.figures.size == @calls.size
+  claim every i, call in @calls { result.figures[i] == call.figure }
+
   Dance { size: @size, figures: @calls.map(call => call.figure), left_footed: @left_footed }
 }
 
@@ -35,6 +39,16 @@ pub fn Sheet.pitch(self, guest: Int) -> Int { @tune.pitch(@size, guest) }
 pub fn Sheet.is_full(self) -> Bool { @calls.size >= max_calls }
 
 pub fn Sheet.call(edit self, figure: Figure) {
+  claim if old @calls.size >= 12 { identical(self, old self) }
+
+  // The figure goes at the end of the round, under an id that no other call has.
+  claim if old @calls.size < 12 {
+    @calls.last() is some(added)
+      and added.figure == figure
+      and identical(self, Sheet { ..old self, calls: old @calls + [added] })
+      and every other in old @calls { other.id != added.id }
+  }
+
   if @is_full() { return }
   last_id = @calls.map(call => call.id).max() else 0
   @calls.push(Call { id: last_id + 1, figure })
