@@ -97,6 +97,9 @@ pub proof fn bow_is_in_the_forecast_round(phrase: Phrase) {
 }
 
 pub fn Phrase.beats(self) -> Int {
+  // A song lasts until the spotlight has reached every guest.
+  claim if @part is :song { result == @dance.size }
+
   if @part is :song { @ring.size } else { beats_in_figure }
 }
 
