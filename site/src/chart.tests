@@ -1,8 +1,9 @@
 import test_tabs { BrowserTab, css, open_tab, wait }
 import ./dance { Dance }
-import ./helpers { SilentSpeaker, headline, standing, sung }
+import ./helpers { SilentSpeaker, detail, headline, standing, sung }
 import ./plain
 import ./synth { Speaker }
+import ./guests
 
 with test_tabs, Speaker = SilentSpeaker {}
 
@@ -100,4 +101,28 @@ test "every page of a large ring's chart has the model's rings, melodies and stu
   }
 
   expect rings.size == 61 and tab.is_disabled("Next page")
+}
+
+test "the last pages of a dance of hundreds of rounds can be heard, up to the homecoming" {
+  rings = plain.rounds(Dance { size: 16, figures: [:along, :corners, :star], left_footed: 0 })
+  tab = open_tab("/#16.scale.0.along.corners.star")
+  tab.click("Page 36")
+  tab.click("Previous page")
+  tab.click("Round 419")
+  expect tab.texts(css(".guest:has(.singing) .name")) == [guests.name(rings[419].guests[0])]
+  expect detail(tab).starts_with("Round 419 of 420 ")
+  expect tab.name_of(css(".round-chart[aria-current]")) == "Round 419"
+  tab.click("Next page")
+  tab.click("Round 420, home")
+  expect headline(tab) == "Homecoming!" and detail(tab).starts_with("Round 420 of 420 ")
+}
+
+test "a bead is in its guest's row, and a melody runs from left to right" {
+  tab = open_tab("/")
+  tab.click("Round 1")
+  wait(300ms)
+
+  // Elsa stands in the last place, and sings second since the spotlight runs backward.
+  expect tab.attribute(css("[data-round='1'] .bead", text: "E"), "y") == "140"
+  expect tab.attribute(css(".tone.sounding"), "x") == "20%"
 }

@@ -21,3 +21,12 @@ test "nobody stays faded when the followed guest leaves" {
   tab.type("Guests", "8")
   expect tab.count(css(".faded")) == 0
 }
+
+test "a guest who's away from home still sings their own note" {
+  tab = open_tab("/")
+  tab.click("Round 1")
+  tab.click("Follow Cleo")
+
+  // Hana has begun the round's song.
+  expect sung() == "D4 G4"
+}

@@ -80,3 +80,9 @@ test "twice the tempo takes half the time" {
   wait(2250ms)
   expect headline(tab) == "Two along, reversed by Finn!"
 }
+
+test "the count of guests in place leaves out just those who have moved" {
+  tab = open_tab("/#10.hill.nobody.star")
+  tab.click("Round 1")
+  expect detail(tab) == "Round 1 of 3 · 7 of 10 in place · spotlight clockwise"
+}

@@ -66,3 +66,11 @@ test "a guest is heard from the side where they stand now, and not from their ho
   pans = [6, 7, 9, 0, 3].map(guest => (voice_of(sheet, ring, guest).pan * 100.0).round())
   expect pans == [0.0, 35.0, 70.0, 0.0, -70.0]
 }
+
+test "the bow has one closing chord" {
+  tab = open_tab("/")
+  tab.click("Round 4, home")
+  wait(5s)
+  guitar = heard().filter(sound => sound.instrument is :guitar)
+  expect guitar.map(sound => tunes.note_name(sound.pitch)) == ["C4", "E4", "G4", "C5"]
+}

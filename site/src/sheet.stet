@@ -54,10 +54,18 @@ pub fn Sheet.call(edit self, figure: Figure) {
   @calls.push(Call { id: last_id + 1, figure })
 }
 
-pub fn Sheet.give_left_feet(edit self, guest: Int?) { @left_footed = if_dancing(guest, @size) }
+pub fn Sheet.give_left_feet(edit self, guest: Int?) {
+  claim @left_footed == if guest is some(number) and 0 <= number < @size { guest } else { none }
+  claim identical(self, Sheet { ..old self, left_footed: @left_footed })
+
+  @left_footed = if_dancing(guest, @size)
+}
 
 // A left-footed guest who has to leave takes the left feet with them.
 pub fn Sheet.resize(edit self, size: RingSize) {
+  claim @left_footed == if (old @left_footed else 0) < size { old @left_footed } else { none }
+  claim identical(self, Sheet { ..old self, size, left_footed: @left_footed })
+
   @left_footed = if_dancing(@left_footed, size)
   @size = size
 }

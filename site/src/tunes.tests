@@ -11,4 +11,7 @@ test "each tune has its own opening melody" {
 
 test "a larger ring keeps the tune's shape" {
   expect notes(:hill, 10) == "C4 E4 G4 B4 D5 E5 C5 A4 F4 D4"
+  expect notes(:scale, 12) == "C4 D4 E4 F4 G4 A4 B4 C5 D5 E5 F5 G5"
+  expect notes(:bells, 16) == "D6 C6 B5 A5 G5 F5 E5 D5 C5 B4 A4 G4 F4 E4 D4 C4"
+  expect notes(:midnight, 14) == "A3 A4 B3 B4 C4 C5 D4 D5 E4 E5 F4 F5 G♯4 G♯5"
 }
