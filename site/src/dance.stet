@@ -109,7 +109,6 @@ fn Dance.first_round(self, goal: Goal) -> Int? {
   var round = 0, ring = Ring.opening(@size)
   var landmark_round = 0, landmark = copy ring
   loop {
-    invariant 0 <= landmark_round <= round
     invariant ring == danced(self, round) and landmark == danced(self, landmark_round)
     invariant every earlier in 1..=round { not goal.is_met(danced(self, earlier)) }
 

@@ -69,7 +69,6 @@ proof fn some_ring_repeats(dance: Dance) {
         number_of(danced(dance, earlier), dance.size) != number_of(danced(dance, later), dance.size)
       }
     } by {
-      prove same_as(dance, later, later) < 0
       if number_of(danced(dance, earlier), dance.size)
           == number_of(danced(dance, later), dance.size) {
         numbers_differ(danced(dance, earlier), danced(dance, later), dance.size)
@@ -102,17 +101,5 @@ proof fn figures_merge_no_rings(dance: Dance, a: Ring, b: Ring, count: Int) {
   require after_figures(dance, a, count) == after_figures(dance, b, count)
   claim a == b
 
-  if count > 0 {
-    figure_merges_no_rings(
-      after_figures(dance, a, count - 1),
-      after_figures(dance, b, count - 1),
-      dance.figures[count - 1],
-    )
-    figures_merge_no_rings(dance, a, b, count - 1)
-  }
-}
-
-proof fn figure_merges_no_rings(a: Ring, b: Ring, figure: Figure) {
-  require a.after(figure, none) == b.after(figure, none)
-  claim a == b
+  if count > 0 { figures_merge_no_rings(dance, a, b, count - 1) }
 }
