@@ -73,6 +73,17 @@ pub fn Dance.homecoming(self) -> Int? {
 pub fn Dance.reprise(self) -> Int? {
   claim is_first_round(self, :opening_melody, result)
 
+  // This says it again without `Goal.is_met`, which the search shares.
+  spec opening = Ring.opening(@size).melody()
+  claim if result is some(round) {
+    danced(self, round).melody() == opening
+      and every earlier in 1..round { danced(self, earlier).melody() != opening }
+  }
+
+  claim if result is none {
+    every round: Int { round < 1 or danced(self, round).melody() != opening }
+  }
+
   @first_round(:opening_melody)
 }
 

@@ -25,7 +25,7 @@ pub fn sounds(sheet: Sheet, phrase: Phrase, beat: Int) -> List<Sound> {
   claim if phrase.part is :song {
     result.size >= 1
       and result[0].instrument == Instrument.guest(sheet.tune.voice)
-      and result[0].pitch == sheet.pitch(phrase.ring.melody()[beat])
+      and result[0].pitch == sheet.tune.pitch(sheet.size, phrase.ring.melody()[beat])
   }
 
   claim every i, sound in result {
