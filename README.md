@@ -4,10 +4,11 @@ Eight to sixteen guests stand in a ring, and each sings one note when the spotli
 
 It's written in Stet, whose pages are experimental. This one has been tried only in Chromium.
 
-    stet run --watch    # serves it at http://127.0.0.1:8080, and needs Node 22.15 or later
-    stet prove          # proves the claims
-    stet test           # runs the tests, some of them in Chromium
-    stet release        # writes the site to site/dist
+    stet run --watch       # serves it at http://127.0.0.1:8080, and needs Node 22.15 or later
+    stet prove             # proves the claims
+    stet test              # runs the tests, some of them in Chromium
+    stet test --scripts    # also records the page's sound and checks it
+    stet release           # writes the site to site/dist
 
 ## How to use it
 
@@ -18,7 +19,7 @@ It's written in Stet, whose pages are experimental. This one has been tried only
 - **Try a dance** has five that are ready-made, and **Copy link** shares yours.
 - **Your dance card** has six dares. They're stamped when a change of yours meets one, and not by opening a link.
 
-Changing the figures, the guests or the left feet starts the dance again from its opening. A hidden tab waits.
+Changing the figures, the guests or the left feet starts the dance again from its opening. Opening a link also clears Undo. A hidden tab waits.
 
 ## The rules that it keeps
 
@@ -36,22 +37,49 @@ The brief left some things open, and this is how they were settled.
 
 ## What's proved
 
-These are about the rules' code, in figures, ring, dance, phrases and tunes under site/src.
+These hold for every size of ring, and for any figures and left feet.
 
+**The ring** (figures.stet and ring.stet in site/src)
 - In every ring that can be made, each place holds one guest, nobody is in two places and nobody is left out.
+- Each figure moves every dancer as its description says. A reversed figure undoes the called one, and every figure moves the dancer at the head away from it.
 - With the left-footed guest away from the head, a figure moves everybody as called and leaves the direction alone. With them at the head, it's reversed and the direction changes.
-- A reversed figure undoes the called one, and every figure moves the dancer at the head away from it.
-- When the search gives a homecoming, that round ends with every guest in place and the spotlight going clockwise, and no earlier round does. When it says "never", no round ever does. The round that it gives for the opening melody is likewise the first.
-- A performance takes its bow only after a song by a ring that's the same as the opening one.
-- No two guests share a note.
+- A melody has each guest once. It starts at the head, and goes round the way that the spotlight does.
+
+**The search** (dance.stet)
+- When it gives a homecoming, that round ends with every guest in place and the spotlight going clockwise, and no earlier round does. When it says "never", no round ever does. The round that it gives for the opening melody is likewise the first.
+- It always comes to an end, and a dance without left feet always gets home.
+
+**The performance and the chart** (phrases.stet and routes.stet)
+- A performance dances each round's figures in order and then sings, with nothing skipped or repeated. With no figures, it just repeats the opening song.
+- A round's song is sung by the ring after that many rounds, whether the round was danced to or picked. It has a beat for each guest.
+- The homecoming is announced in the round that the search gives, and in no other. The bow follows that song, and nothing comes after it.
+- In a figure, each guest is sent from their place to the one that they have in the next phrase.
+- The rings that are worked out for the chart are the search's, in every round, and just the reversed figures are marked.
+
+**The rest** (tunes.stet, score.stet, sheet.stet, dares.stet and caller.stet)
+- No two guests share a note. On each beat of a song, the score has the note of the guest in the spotlight, and no other guest's.
+- A called figure goes at the end of the round, unless that has twelve. The left feet belong to somebody who's dancing, and stay through a change of size unless that guest leaves.
+- A dance meets a dare just when it does what the dare asks.
+- Taking up a sheet with a different dance always calls for the performance to start again.
+
+## Where the proofs stop
+
+- No proof covers what a view draws, the player's clock, or the synthesizer. Nor does one say that a view passes the rules the right dance or round.
+- The figures' descriptions and the dares' goals are prose. The proofs are about a second statement of each, in `is_as_described` and `is_earned`.
+- A proof is about a call that returns, so none rules out a panic. The search is proved to end, but not to end soon.
+- The proof about starting again only says that `player.rewind` is called, and relies on Stet's experimental model of a page.
+
+## What's checked as it runs
+
+- That a round which is picked isn't past the homecoming. The chart offers no such round, and one would be a panic.
 
 ## What's only tested
 
-- That each figure matches its description, and that the spotlight reads the ring in the right order.
-- That the search comes to an end. It's compared with a plain model on generated dances.
-- That playback passes through the same rings as the search, and that the floor, the chart and the counts show them.
-- Which notes are sent to the synthesizer, and in what order. One test runs the real synthesizer for errors, but none checks how it sounds.
-- Editing, Undo, links, the dares, and fitting a phone.
+- That the dance on the floor is the one in the forecast. That's checked after every event of every page test, and the tests make each kind of change in mid-dance.
+- That the floor, the beam, the chart and the counts show those rings. The floor and the beam are read back for every size of ring, and the chart for every page of a 60-round dance. They're compared with a plain model in plain.tests, which shares no code with the page. The search is compared with it too.
+- Which notes make up each tune, what the band plays, and that the player sends each beat's notes once and in order.
+- The sound. site/test/sound.mjs records the built page in Chromium, with eight guests and each of the four voices. It checks the pitch and side of each note in two songs, and that the beats are even, audible and not clipped. Nothing checks that the timbres are pleasant, or tries real speakers.
+- Removing and reordering figures, Undo, links, stamping and saving the dares, and fitting a phone.
 
 ## Stet's parts
 
