@@ -47,6 +47,21 @@ test "a full round says so, until a figure is removed" {
   expect tab.is_enabled("Call Mirror")
 }
 
+test "the keyboard keeps its place at the twelfth call, and can still read about the figures" {
+  tab = open_tab("/#8.hill.0" + ".star".repeat(11))
+  tab.press_in("Call Head to foot", "enter")
+  tab.press("enter")
+  tab.press("tab")
+  wait(1s)
+  expect tab.texts(css("[role=tooltip]"))
+    == ["The head runs down to the foot, and the right side steps up."]
+
+  // The second press added nothing, so there's just one to undo.
+  expect called(tab).size == 12
+  tab.click("Undo")
+  expect called(tab).size == 11 and tab.is_disabled("Undo")
+}
+
 test "an empty round never announces a homecoming" {
   tab = open_tab("/")
   tab.click("Clear")
