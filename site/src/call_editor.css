@@ -12,7 +12,7 @@ h2 { margin-inline-end: auto; }
   white-space: normal;
 }
 
-.figures button:hover:enabled { border-color: var(--primary); }
+.figures button:hover:not([aria-disabled="true"]) { border-color: var(--primary); }
 
 .round { display: grid; gap: 0.4rem; padding: 0.6rem; border-radius: 12px; background: var(--background); }
 .hint { color: var(--muted-foreground); font-size: 0.85rem; }

@@ -27,11 +27,12 @@ pub view CallEditor() {
       </button>
     </header>
     <div class="figures" role="group" aria-label="Figures to call">
+      // A full sheet ignores a call. `disabled` would keep the keyboard from the descriptions too.
       for figure in Figure.all {
         <button
           aria-label="Call {figure.title}"
           data-tip={figure.description}
-          disabled={caller.sheet.is_full()}
+          aria-disabled={caller.sheet.is_full()}
           on.click={caller.call(figure)}
         >
           <Diagram figure={figure}/>{figure.title}
