@@ -20,3 +20,12 @@ test "a ring that never gets home can still bring back the opening melody" {
   tab = open_tab("/#8.scale.2.partners.star.cast.ends.cast")
   expect forecast(tab) == "This ring never gets home" and tab.has_text(css(".reprise"), "round 9:")
 }
+
+test "a figure's button stays under the pointer when its call brings an early reprise" {
+  tab = open_tab("/#8.scale.7.cast.mirror.cast")
+  tab.resize(1280, 800)
+  before = tab.bounding_box("Call Head to foot")
+  tab.click("Call Head to foot")
+  expect tab.has_text(css(".reprise"), "round 1:")
+  expect tab.bounding_box("Call Head to foot") == before
+}
