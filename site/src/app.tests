@@ -1,4 +1,4 @@
-import test_tabs { css, open_tab, wait }
+import test_tabs { BrowserTab, css, open_tab, wait }
 import ./helpers { SilentSpeaker }
 
 with test_tabs, Speaker = SilentSpeaker {}
@@ -15,6 +15,47 @@ test "the Dance button is on the first screen of a laptop and of a phone" {
   tab.resize(width, height)
   button = tab.bounding_box("Dance")
   expect button.y + button.height <= F64(height)
+}
+
+// Returns how far down the page each button of the transport and each figure's is, in pixels.
+fn button_depths(tab: BrowserTab) -> List<F64> {
+  top = tab.bounding_box(css("h1")).y
+  tab.bounding_boxes(css(".transport button, .figures button")).map(it => (it.y - top).round())
+}
+
+// This takes 2,940 rounds, the most that a search of many dances has found.
+const longest_dance =
+  "16.bells.1.chain.cast.cross.along.chain.partners.partners.ends.cast.partners.cast.ends"
+
+test "no forecast or announcement moves the buttons below it, in any width of window" {
+  set_time_limit(3m)
+  tab = open_tab("/")
+  tab.set_frame_rate(2)
+  tab.resize(each(340, 390, 560, 1000, 1280), 800)
+  depths = button_depths(tab)
+
+  // These have each kind of forecast. Their steps have each kind of headline, and the longest.
+  for (link, steps) in [
+    ("8.hill.nobody", 0),
+    ("8.hill.4.along", 0),
+    ("8.scale.2.partners.star.cast.ends.cast", 0),
+    ("8.scale.7.cast.mirror.cast.ends", 6),
+    ("8.hill.7.mirror.cross", 3),
+    ("8.hill.0.partners", 10),
+    (longest_dance, 0),
+  ] {
+    tab.visit("/#{link}")
+    expect button_depths(tab) == depths
+    for _ in 0..steps {
+      tab.click("Step")
+      expect button_depths(tab) == depths
+    }
+
+    if steps > 0 { tab.click("Start over") }
+  }
+
+  for button in ["Page 246", "Previous page", "Round 2929"] { tab.click(button) }
+  expect button_depths(tab) == depths
 }
 
 test "Tab shows every tooltip on the page, however many figures are called" {
