@@ -1,9 +1,14 @@
-.announcement { text-align: center; }
+/* Its height is steady, so that the buttons below don't shift under the pointer. */
+.announcement { container-type: inline-size; text-align: center; }
 
 .headline {
   color: var(--lamplight);
-  font: italic 600 clamp(1.15rem, 4.6vw, 1.55rem) / 1.3 var(--font-heading);
+  font: italic 600 min(5.2cqw, 1.55rem) / 1.3 var(--font-heading);
 }
 
 .stumble { color: var(--left-feet); }
-.detail { color: var(--muted-foreground); font-size: min(1em, 3.2vw); }
+.detail { color: var(--muted-foreground); font-size: min(1em, 3.4cqw); }
+
+@container (width < 30rem) {
+  .detail { min-height: 2lh; }
+}

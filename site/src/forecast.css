@@ -11,9 +11,13 @@
 }
 
 .count { min-width: 3.5rem; flex: none; font: 700 3.6rem / 1 var(--font-heading); text-align: center; }
-.reprise { display: block; font-weight: 600; }
+.reprise { font-style: italic; font-weight: 600; }
 
 @media (width < 34rem) {
   .forecast { min-height: 7.5rem; }
   .count { font-size: 2.6rem; }
+}
+
+@media (width < 24rem) {
+  .forecast { min-height: 9.75rem; }
 }

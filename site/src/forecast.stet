@@ -11,31 +11,28 @@ pub view Forecast() {
     } else if caller.homecoming is some(rounds) {
       <Answer count="{rounds}" title="Home after {rounds.with_noun("round", "rounds")}">
         "That's the first round to end with every guest in place and the spotlight going clockwise."
-        <EarlyReprise/>
       </Answer>
     } else if caller.sheet.left_footed is some(guest) {
       <Answer count="∞" title="This ring never gets home">
         "{guests.name(guest)} trips it into a loop that misses the start. Try the left feet on somebody else."
-        <EarlyReprise/>
       </Answer>
     }
   </div>
 }
 
+// There's room for one remark, so an early reprise takes the place of the usual one.
 view Answer(count: Str, title: Str, children: view()) {
+  live reprise = caller.dance.reprise()
+
   <strong class="count" aria-hidden="true">{count}</strong>
   <div>
     <h2>{title}</h2>
-    <p>children()</p>
+    if @reprise is some(round) and @reprise != caller.homecoming {
+      <p class="reprise">
+        "Listen for round {round}: the opening melody sneaks back, sung from the wrong places."
+      </p>
+    } else {
+      <p>children()</p>
+    }
   </div>
-}
-
-view EarlyReprise() {
-  live reprise = caller.dance.reprise()
-
-  if @reprise is some(round) and @reprise != caller.homecoming {
-    <em class="reprise">
-      "Listen for round {round}: the opening melody sneaks back, sung from the wrong places."
-    </em>
-  }
 }
