@@ -49,13 +49,14 @@ const server = createServer(async (request, response) => {
   }
 })
 
-async function record(link) {
+async function record(link, hold = null) {
   const profile = mkdtempSync(join(tmpdir(), "circle-dance-"))
   const flags = ["--headless", "--disable-background-networking", `--user-data-dir=${profile}`]
 
   // Chromium can't have its own sandbox as root.
   if (process.getuid() === 0) flags.push("--no-sandbox")
-  const address = `http://127.0.0.1:${server.address().port}/#${link}`
+  const query = new URLSearchParams({ hold: JSON.stringify(hold) })
+  const address = `http://127.0.0.1:${server.address().port}/?${query}#${link}`
   const chromium = spawn(process.env.CHROME_PATH ?? "chromium", [...flags, address], {
     stdio: ["ignore", "ignore", "pipe"],
   })
@@ -102,10 +103,14 @@ function listen({ sampleRate, left, right, onsets }, beat) {
   return notes.reduce((a, b) => (b.loudness > a.loudness ? b : a))
 }
 
-function check(recording, songs) {
-  assert.ok(recording.isResumed, "the press of Dance wakes the audio")
+function checkPeak(recording) {
   const peak = [...recording.left, ...recording.right].reduce((a, b) => Math.max(a, Math.abs(b)), 0)
   assert.ok(0.1 < peak && peak < 1, `the peak of ${peak} is audible, and isn't clipped`)
+}
+
+function check(recording, songs) {
+  assert.ok(recording.isResumed, "the press of Dance wakes the audio")
+  checkPeak(recording)
 
   const beats = Array.from({ length: 28 }, (_, beat) => listen(recording, beat))
   beats.forEach(({ loudness }, beat) => {
@@ -124,4 +129,7 @@ for (const [tune, songs] of Object.entries(melodies)) {
   console.log(`Listening to ${tune}`)
   check(await record(`8.${tune}.5.partners.cross.along`), songs)
 }
+
+console.log("Listening to the end of a long hold")
+checkPeak(await record("8.hill.1.partners.cross.along", { from: 2, to: 22, state: "suspended" }))
 server.close()

@@ -16,6 +16,12 @@ window.requestAnimationFrame = callback => {
 }
 window.cancelAnimationFrame = id => frameCallbacks.delete(id)
 
+// A browser can hold the audio while the page goes on, as in a phone call. The audio's clock then
+// stands still. `from` and `to` are in seconds of the page's time.
+const hold = JSON.parse(new URLSearchParams(location.search).get("hold")) ?? { from: 0, to: 0 }
+const isHeld = () => hold.from <= now / 1000 && now / 1000 < hold.to
+const audioTime = () => Math.min(now / 1000, hold.from) + Math.max(now / 1000 - hold.to, 0)
+
 let context
 let isResumed = false
 window.AudioContext = class extends OfflineAudioContext {
@@ -23,7 +29,8 @@ window.AudioContext = class extends OfflineAudioContext {
     super(2, seconds * sampleRate, sampleRate)
     context = this
   }
-  get currentTime() { return now / 1000 }
+  get currentTime() { return audioTime() }
+  get state() { return isHeld() ? hold.state : "running" }
   async resume() { isResumed = true }
 }
 
@@ -41,7 +48,7 @@ async function record() {
   while (!findButton()) await letPageRun()
   await letPageRun()
   findButton().click()
-  for (; now < seconds * 1000; now += frameMs) {
+  for (; audioTime() < seconds; now += frameMs) {
     await letPageRun()
     const due = frameCallbacks
     frameCallbacks = new Map()
