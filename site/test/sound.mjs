@@ -49,13 +49,13 @@ const server = createServer(async (request, response) => {
   }
 })
 
-async function record(link, hold = null) {
+async function record(link, holds = []) {
   const profile = mkdtempSync(join(tmpdir(), "circle-dance-"))
   const flags = ["--headless", "--disable-background-networking", `--user-data-dir=${profile}`]
 
   // Chromium can't have its own sandbox as root.
   if (process.getuid() === 0) flags.push("--no-sandbox")
-  const query = new URLSearchParams({ hold: JSON.stringify(hold) })
+  const query = new URLSearchParams({ holds: JSON.stringify(holds) })
   const address = `http://127.0.0.1:${server.address().port}/?${query}#${link}`
   const chromium = spawn(process.env.CHROME_PATH ?? "chromium", [...flags, address], {
     stdio: ["ignore", "ignore", "pipe"],
@@ -124,12 +124,42 @@ function check(recording, songs) {
   assert.deepEqual(sung.map(song => song.map(note => note.side).join(" ")), sides)
 }
 
+// Compares a dance whose audio was held with the same dance heard straight through.
+function checkHolds(held, whole, holds) {
+  const between = ({ waves }, from, to) => waves.filter(({ asked }) => from <= asked && asked < to)
+  const pitches = waves => waves.map(wave => wave.hertz)
+  checkPeak(held)
+  holds.forEach(({ from, to }, i) => {
+    // Audio that's slow to wake still has to sound the note that woke it.
+    const waiting = pitches(between(held, from, to))
+    const firstBeat = pitches(between(whole, from, from + beatSeconds))
+    assert.ok(waiting.length > 0, `a note waits for the hold at ${from} s`)
+    assert.ok(waiting.length <= firstBeat.length, `${waiting.length} waves wait from ${from} s`)
+    assert.deepEqual(waiting, firstBeat.slice(0, waiting.length))
+
+    const end = holds[i + 1]?.from ?? 7.4
+    assert.deepEqual(pitches(between(held, to, end)), pitches(between(whole, to, end)))
+  })
+}
+
 await once(server.listen(0, "127.0.0.1"), "listening")
 for (const [tune, songs] of Object.entries(melodies)) {
   console.log(`Listening to ${tune}`)
   check(await record(`8.${tune}.5.partners.cross.along`), songs)
 }
 
+// This dance never gets home, so it outlasts any hold.
+const endless = "8.hill.1.partners.cross.along"
 console.log("Listening to the end of a long hold")
-checkPeak(await record("8.hill.1.partners.cross.along", { from: 2, to: 22, state: "suspended" }))
+checkPeak(await record(endless, [{ from: 2, to: 22, state: "suspended" }]))
+
+// These come before the first note, in a song, in the figures, and then with no note between two.
+// Their edges are clear of the beats.
+const spans = [[0, 0.65], [1.15, 1.9], [2.65, 4.4], [4.65, 5.4], [5.45, 6.4]]
+const whole = await record(endless)
+for (const state of ["suspended", "interrupted"]) {
+  console.log(`Listening to audio that's ${state}`)
+  const holds = spans.map(([from, to]) => ({ from, to, state }))
+  checkHolds(await record(endless, holds), whole, holds)
+}
 server.close()

@@ -17,10 +17,14 @@ window.requestAnimationFrame = callback => {
 window.cancelAnimationFrame = id => frameCallbacks.delete(id)
 
 // A browser can hold the audio while the page goes on, as in a phone call. The audio's clock then
-// stands still. `from` and `to` are in seconds of the page's time.
-const hold = JSON.parse(new URLSearchParams(location.search).get("hold")) ?? { from: 0, to: 0 }
-const isHeld = () => hold.from <= now / 1000 && now / 1000 < hold.to
-const audioTime = () => Math.min(now / 1000, hold.from) + Math.max(now / 1000 - hold.to, 0)
+// stands still. The holds are in order, and their `from` and `to` are seconds of the page's time.
+const holds = JSON.parse(new URLSearchParams(location.search).get("holds"))
+const currentHold = () => holds.find(({ from, to }) => from <= now / 1000 && now / 1000 < to)
+
+function audioTime() {
+  const time = currentHold()?.from ?? now / 1000
+  return holds.filter(({ to }) => to <= time).reduce((left, { from, to }) => left - (to - from), time)
+}
 
 let context
 let isResumed = false
@@ -30,14 +34,16 @@ window.AudioContext = class extends OfflineAudioContext {
     context = this
   }
   get currentTime() { return audioTime() }
-  get state() { return isHeld() ? hold.state : "running" }
+  get state() { return currentHold()?.state ?? "running" }
   async resume() { isResumed = true }
 }
 
 const onsets = new Set()
+const waves = []
 const start = OscillatorNode.prototype.start
 OscillatorNode.prototype.start = function (when) {
   onsets.add(when)
+  waves.push({ asked: now / 1000, hertz: this.frequency.value })
   start.call(this, when)
 }
 
@@ -57,7 +63,7 @@ async function record() {
 
   const audio = await context.startRendering()
   const [left, right] = [0, 1].map(channel => [...audio.getChannelData(channel)])
-  return { sampleRate, left, right, isResumed, onsets: [...onsets] }
+  return { sampleRate, left, right, isResumed, waves, onsets: [...onsets] }
 }
 
 record()
