@@ -45,6 +45,9 @@ data Output { context: AudioContext, mixer: GainNode }
 
 var output: Output? = none
 
+// This is where the audio's clock stood the last time that a note had to wait for it.
+var waited_at: F64? = none
+
 action open_output() {
   overlap if running
 
@@ -71,6 +74,14 @@ fn hall(context: AudioContext) -> Output {
 
 fn schedule(sound: Sound, delay_seconds: F64) {
   Output { context, mixer } = @output else return
+
+  // The clock stands still while the audio is waking or held, as in a phone call. Only one note may
+  // wait for it, or they'd all burst out together.
+  if context.state is not :running {
+    if @waited_at == context.current_time { return }
+    @waited_at = context.current_time
+  }
+
   start = context.current_time + delay_seconds
   panner = StereoPannerNode(context, pan: sound.pan)
   panner.connect(mixer)
