@@ -19,13 +19,11 @@ pub live homecoming = @dance.homecoming()
 
 pub fn call(figure: Figure) { change(it => it.call(figure)) }
 
-pub fn remove_call(id: Int) { change(it => it.calls.retain(call => call.id != id)) }
+pub fn remove_call(id: Int) { change(it => it.remove_call(id)) }
 
-pub fn move_call(move: sortable.Move<Int>) {
-  change(it => move.apply(edit it.calls, call => call.id))
-}
+pub fn move_call(move: sortable.Move<Int>) { change(it => it.move_call(move)) }
 
-pub fn clear_calls() { change(it => it.calls.clear()) }
+pub fn clear_calls() { change(it => it.clear_calls()) }
 
 pub fn give_left_feet(guest: Int?) { change(it => it.give_left_feet(guest)) }
 

@@ -1,4 +1,5 @@
 // The call sheet holds everything that the caller has chosen.
+import extra/sortable/moves { Move }
 import ./dance { Dance }
 import ./figures { Figure, RingSize }
 import ./tunes { Tune }
@@ -12,13 +13,23 @@ pub data Call { key id: Int, figure: Figure }
 pub type Sheet {
   pub readonly size: RingSize,
   pub readonly left_footed: Int? = none,
-  pub calls: List<Call> = [],
+  pub readonly calls: List<Call> = [],
   pub tune: Tune,
 }
   // The left-footed guest is one of those who are dancing.
   claim if @left_footed is some(guest) { 0 <= guest < @size }
 
+  // A link with more figures would be refused, so the dance would be lost at a reload.
+  claim @calls.size <= max_calls
+
+  // Removing one call never takes another with it.
+  claim @calls.all_distinct(call => call.id)
+
 pub fn Sheet.new(size: RingSize, called: [Figure], left_footed: Int?, tune: Tune) -> Sheet {
+  claim result.size == size and result.tune == tune
+  claim result.left_footed == if_dancing(left_footed, size)
+  claim result.calls.map(call => call.figure) == called[..min(called.size, max_calls)]
+
   var sheet = Sheet { size, tune }
   sheet.give_left_feet(left_footed)
   for figure in called { sheet.call(figure) }
@@ -53,6 +64,21 @@ pub fn Sheet.call(edit self, figure: Figure) {
   last_id = @calls.map(call => call.id).max() else 0
   @calls.push(Call { id: last_id + 1, figure })
 }
+
+pub fn Sheet.remove_call(edit self, id: Int) {
+  claim identical(self, Sheet { ..old self, calls: (old @calls).filter(call => call.id != id) })
+
+  @calls.retain(call => call.id != id)
+}
+
+pub fn Sheet.move_call(edit self, move: Move<Int>) {
+  claim is_permutation(@calls, old @calls)
+  claim identical(self, Sheet { ..old self, calls: @calls })
+
+  move.apply(edit @calls, call => call.id)
+}
+
+pub fn Sheet.clear_calls(edit self) { @calls.clear() }
 
 pub fn Sheet.give_left_feet(edit self, guest: Int?) {
   claim @left_footed == if guest is some(number) and 0 <= number < @size { guest } else { none }

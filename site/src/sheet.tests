@@ -5,7 +5,7 @@ test "a full sheet takes no more calls" {
 
 test "a new call's id is unlike the others', even after one is removed" {
   var sheet = Sheet(8, [:star, :star], none, :hill)
-  _ = sheet.calls.remove(0)
+  sheet.remove_call(1)
   sheet.call(:star)
   expect sheet.calls.map(call => call.id) == [2, 3]
 }
