@@ -26,6 +26,11 @@ fn headline(phrase: Phrase) -> Text {
 }
 
 fn song_headline(song: Phrase) -> Str {
+  proved require song.part is :song
+
+  // These words come in the round that the forecast gives, and in no other.
+  claim (result == "Homecoming!") == (song.dance.homecoming() == song.round)
+
   if song.round == 0 { return "The opening melody" }
   if song.is_homecoming() { return "Homecoming!" }
   if song.ring.sings_opening_melody() { return "The right tune, the wrong places" }

@@ -100,10 +100,16 @@ pub fn Phrase.beats(self) -> Int {
   // A song lasts until the spotlight has reached every guest.
   claim if @part is :song { result == @dance.size }
 
+  // No phrase is over before it can be seen.
+  claim result >= 1
+
   if @part is :song { @ring.size } else { beats_in_figure }
 }
 
 pub fn Phrase.way(self) -> Way {
+  // A stumble is shown just for a figure that begins with the left-footed guest at the head.
+  claim (result is :reversed) == (@part is :figure(_, _) and @dance.left_footed == @ring.guests[0])
+
   if @part is :figure(_, way) { way } else { :as_called }
 }
 
