@@ -72,3 +72,14 @@ test "a dance of hundreds of rounds agrees with the model" {
   expect_plain_answers(dance)
   expect dance.homecoming() == 420
 }
+
+test "a full round that takes thousands of rounds agrees with the model" {
+  figures: List<Figure> = [
+    :chain, :cast, :cross, :along, :chain, :partners,
+    :partners, :ends, :cast, :partners, :cast, :ends,
+  ]
+
+  dance = Dance { size: 16, figures, left_footed: 1 }
+  expect_plain_answers(dance)
+  expect dance.homecoming() == 2940
+}

@@ -61,6 +61,7 @@ pub fn Ring.next_way(self, left_footed: Int?) -> Way {
 
 pub fn Ring.after(self, figure: Figure, left_footed: Int?) -> Ring {
   claim result.size == @size
+  claim never panics
 
   // Away from the head, the left-footed guest changes nothing.
   claim if left_footed != @guests[head] {
@@ -91,6 +92,7 @@ spec fn has_danced(from: Ring, to: Ring, figure: Figure, way: Way) -> Bool {
 
 // Returns the guests in the order that the spotlight reaches them, starting at the head.
 pub fn Ring.melody(self) -> List<Int> {
+  claim never panics
   claim if @direction is :clockwise { result == @guests }
   claim if @direction is :counterclockwise { result == [@guests[0]] + @guests[1..].reversed() }
 
