@@ -14,7 +14,7 @@ pub table Figure | title: Str         | description: Str {
   along          | "Two along"        | "Everybody moves two places clockwise."
   corners        | "Swap corners"     | "Everybody trades with the neighbor who isn't their partner."
   chain          | "Grand chain"      | "Partners set off in opposite directions, two places each."
-  mirror         | "Mirror"           | "The left and right halves of the ring trade sides."
+  mirror         | "Mirror"           | "The order flips, so the head trades with the last dancer, and so on."
   star           | "Star of three"    | "The head and both neighbors wheel round one place."
   ends           | "Head to foot"     | "Only the dancers at the head and the foot trade places."
   cast           | "Cast off"         | "The head runs down to the foot, and the right side steps up."
