@@ -19,7 +19,7 @@ It's written in Stet, whose pages are experimental. This one has been tried only
 - **Try a dance** has five that are ready-made, and **Copy link** shares yours.
 - **Your dance card** has six dares. They're stamped when a change of yours meets one, and not by opening a link.
 
-Changing the figures, the guests or the left feet starts the dance again from its opening. Opening a link also clears Undo. A hidden tab waits.
+Changing the figures, the guests or the left feet starts the dance again from its opening. Opening a link also clears Undo. A hidden tab waits. If the browser holds the sound, as in a phone call, the dance goes on in silence, and only one note waits for it.
 
 ## The rules that it keeps
 
@@ -35,6 +35,16 @@ The brief left some things open, and this is how they were settled.
 - **Is the opening melody always a homecoming?** Nearly. A ring in reverse order sings it too under a backward spotlight, and the page then gives both rounds.
 - **How many guests?** An even number, so that everybody has a partner and somebody opposite.
 
+## Open questions
+
+The brief doesn't settle these.
+
+- **Should a dance be harder to lose?** It's kept only in the address, and Undo is cleared by a reload or a link, including Back to one. So a dance that Clear or Try a dance has replaced is then gone. Opening a link could be a step of Undo, and the browser could keep recent dances.
+- **Should a link show that it's whole?** One that's cut at the end of a word, such as `#8.hill.5.partners.cross`, opens as a shorter dance with no warning. A mark at the end would catch that, but today's links have none.
+- **Should the ring take an odd number, or more than sixteen?** The brief says "eight or more". Most figures would need a rule for the odd one out.
+- **Has Ada "reached" the head at the opening?** With the left feet she reverses the very first figure. She could wait until she comes back to it.
+- **Should a touch screen show the figures' descriptions?** They're tooltips, for a mouse or a keyboard.
+
 ## What's proved
 
 These hold for every size of ring, and for any figures and left feet.
@@ -44,21 +54,23 @@ These hold for every size of ring, and for any figures and left feet.
 - Each figure moves every dancer as its description says. A reversed figure undoes the called one, and every figure moves the dancer at the head away from it.
 - With the left-footed guest away from the head, a figure moves everybody as called and leaves the direction alone. With them at the head, it's reversed and the direction changes.
 - A melody has each guest once. It starts at the head, and goes round the way that the spotlight does.
+- Working out a figure or a melody never panics.
 
 **The search** (dance.stet)
 - When it gives a homecoming, that round ends with every guest in place and the spotlight going clockwise, and no earlier round does. When it says "never", no round ever does. The round that it gives for the opening melody is likewise the first.
 - It always comes to an end, and a dance without left feet always gets home.
 
-**The performance and the chart** (phrases.stet and routes.stet)
+**The performance and the chart** (phrases.stet, announcement.stet and routes.stet)
 - A performance dances each round's figures in order and then sings, with nothing skipped or repeated. With no figures, it just repeats the opening song.
 - A round's song is sung by the ring after that many rounds, whether the round was danced to or picked. It has a beat for each guest.
-- The homecoming is announced in the round that the search gives, and in no other. The bow follows that song, and nothing comes after it.
-- In a figure, each guest is sent from their place to the one that they have in the next phrase.
+- A song's headline is "Homecoming!" in the round that the search gives, and in no other. The bow follows that song, and nothing comes after it.
+- In a figure, each guest is sent from their place to the one that they have in the next phrase. It counts as a stumble just when it begins with the left-footed guest at the head.
 - The rings that are worked out for the chart are the search's, in every round, and just the reversed figures are marked.
 
 **The rest** (tunes.stet, score.stet, sheet.stet, dares.stet and caller.stet)
 - No two guests share a note. On each beat of a song, the score has the note of the guest in the spotlight, and no other guest's.
-- A called figure goes at the end of the round, unless that has twelve. The left feet belong to somebody who's dancing, and stay through a change of size unless that guest leaves.
+- A called figure goes at the end of the round, unless that has twelve, and no round has more. Removing a figure takes just that one, and moving one loses and repeats none.
+- The left feet belong to somebody who's dancing, and stay through a change of size unless that guest leaves.
 - A dance meets a dare just when it does what the dare asks.
 - Taking up a sheet with a different dance always calls for the performance to start again.
 
@@ -66,7 +78,8 @@ These hold for every size of ring, and for any figures and left feet.
 
 - No proof covers what a view draws, the player's clock, or the synthesizer. Nor does one say that a view passes the rules the right dance or round.
 - The figures' descriptions and the dares' goals are prose. The proofs are about a second statement of each, in `is_as_described` and `is_earned`.
-- A proof is about a call that returns, so none rules out a panic. The search is proved to end, but not to end soon.
+- Apart from a figure and a melody, a proof is about a call that returns, and doesn't rule out a panic.
+- The search is proved to end, but not to end soon. The longest dance that's been found takes 2,940 rounds, and the slowest change that's been timed took 0.3 seconds.
 - The proof about starting again only says that `player.rewind` is called, and relies on Stet's experimental model of a page.
 
 ## What's checked as it runs
@@ -78,8 +91,9 @@ These hold for every size of ring, and for any figures and left feet.
 - That the dance on the floor is the one in the forecast. That's checked after every event of every page test, and the tests make each kind of change in mid-dance.
 - That the floor, the beam, the chart and the counts show those rings. The floor and the beam are read back for every size of ring, and the chart for every page of a 60-round dance. They're compared with a plain model in plain.tests, which shares no code with the page. The search is compared with it too.
 - Which notes make up each tune, what the band plays, and that the player sends each beat's notes once and in order.
-- The sound. site/test/sound.mjs records the built page in Chromium, with eight guests and each of the four voices. It checks the pitch and side of each note in two songs, and that the beats are even, audible and not clipped. Nothing checks that the timbres are pleasant, or tries real speakers.
-- Removing and reordering figures, Undo, links, stamping and saving the dares, and fitting a phone.
+- The sound. site/test/sound.mjs records the built page in Chromium, with eight guests and each of the four voices. It checks the pitch and side of each note in two songs, and that the beats are even, audible and not clipped. It also imitates a browser that holds the audio, and checks that notes don't pile up. Nothing checks that the timbres are pleasant, or tries real speakers.
+- Where a dragged figure lands, Undo, links, stamping and saving the dares, and fitting a phone.
+- That Tab reaches every tooltip, and that the forecast and the announcement don't move the buttons below them, at five widths and with the test machine's fonts.
 
 ## Stet's parts
 
