@@ -27,23 +27,14 @@ Changing the figures, the guests or the left feet starts the dance again from it
 2. The left-footed guest affects a figure only from the head.
 3. A homecoming is the first round that ends with all the places and the direction as they were at the start.
 
-The brief left some things open, and this is how they were settled.
+The brief left some things open, and the owner has settled them.
 
-- **What's reversed?** Just the one figure that begins with the left-footed guest at the head, even if it's the very first. It's danced backward, so that it would undo the called figure. A swap is its own reverse.
+- **What's reversed?** Just the one figure that begins with the left-footed guest at the head. So left-footed Ada reverses the very first figure, since she's at the head. It's danced backward, so that it would undo the called figure. A swap is its own reverse.
 - **What's "the direction"?** It's the spotlight's. Each reversed figure turns it round, and the melody is then read the other way from the head. So everybody can be in place and still not be home.
 - **Does every dance get home?** No. Left feet can trip the ring into a loop that misses the start, and the page then says so.
 - **Is the opening melody always a homecoming?** Nearly. A ring in reverse order sings it too under a backward spotlight, and the page then gives both rounds.
-- **How many guests?** An even number, so that everybody has a partner and somebody opposite.
-
-## Open questions
-
-The brief doesn't settle these.
-
-- **Should a dance be harder to lose?** It's kept only in the address, and Undo is cleared by a reload or a link, including Back to one. So a dance that Clear or Try a dance has replaced is then gone. Opening a link could be a step of Undo, and the browser could keep recent dances.
-- **Should a link show that it's whole?** One that's cut at the end of a word, such as `#8.hill.5.partners.cross`, opens as a shorter dance with no warning. A mark at the end would catch that, but today's links have none.
-- **Should the ring take an odd number, or more than sixteen?** The brief says "eight or more". Most figures would need a rule for the odd one out.
-- **Has Ada "reached" the head at the opening?** With the left feet she reverses the very first figure. She could wait until she comes back to it.
-- **Should a touch screen show the figures' descriptions?** They're tooltips, for a mouse or a keyboard.
+- **How many guests and figures?** An even number of guests, from eight to sixteen, so that everybody has a partner and somebody opposite. A round has twelve figures at most.
+- **Does a link show that it's whole?** No, links have no end mark, and every link that opens a dance goes on opening the same one. So one that's cut at the end of a word, such as `#8.hill.5.partners.cross`, opens as a shorter dance.
 
 ## What's proved
 
