@@ -43,12 +43,19 @@ test "after the left feet change hands in mid-dance, the bow comes in the new fo
   expect detail(tab) == "Round 8 of 8 · 8 of 8 in place · spotlight clockwise"
 }
 
-test "Undo doesn't reach back past a link that was opened" {
-  tab = open_tab("/")
+test "a link that's opened is one step of Undo, with or without a reload" {
+  tab = open_tab("/#8.hill.5.partners.cross.along")
   tab.click("Call Mirror")
-  expect tab.is_enabled("Undo")
+  expect forecast(tab) == "This ring never gets home"
   tab.visit("/#10.bells.nobody.star")
-  expect called(tab) == ["Star of three"] and tab.is_disabled("Undo")
+  expect called(tab) == ["Star of three"] and forecast(tab) == "Home after 3 rounds"
+  if each(false, true) { tab.reload() }
+  expect tab.is_enabled("Undo")
+  tab.click("Undo")
+  expect tab.address() == "/#8.hill.5.partners.cross.along.mirror"
+  tab.click("Undo")
+  expect tab.address() == "/#8.hill.5.partners.cross.along"
+  expect forecast(tab) == "Home after 4 rounds" and tab.is_disabled("Undo")
 }
 
 test "a damaged link leaves the dance, its place and its Undo as they were" {
@@ -60,4 +67,18 @@ test "a damaged link leaves the dance, its place and its Undo as they were" {
   expect tab.address() == "/#8.hill.5.partners.cross" and detail(tab).starts_with("Round 1 ")
   tab.click("Undo")
   expect called(tab) == ["Swap partners", "Cross the circle", "Two along"]
+}
+
+test "a dance that was cleared comes back with one Undo, even after two reloads" {
+  tab = open_tab("/#12.bells.5.cast.star.mirror.chain.ends")
+  expect forecast(tab) == "Home after 12 rounds"
+  tab.click("Clear")
+  tab.reload()
+  tab.reload()
+  expect tab.is_enabled("Undo")
+  tab.click("Undo")
+  expect called(tab) == ["Cast off", "Star of three", "Mirror", "Grand chain", "Head to foot"]
+  expect tab.texts(css(".guest:has(.party-hat) .name")) == ["Finn"]
+  expect forecast(tab) == "Home after 12 rounds" and tab.is_disabled("Undo")
+  expect tab.address() == "/#12.bells.5.cast.star.mirror.chain.ends"
 }
