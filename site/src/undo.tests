@@ -1,0 +1,107 @@
+// Whatever replaces the dance in a tab, one Undo brings it back.
+import test_tabs { BrowserTab, css, open_tab }
+import ./figures { Figure }
+import ./helpers { called }
+
+with test_tabs
+
+table Link    | address: Str {
+  first_steps | "#8.hill.5.partners.cross.along"
+  bare        | ""
+  star        | "#10.bells.nobody.star"
+  retuned     | "#10.scale.nobody.star"
+  damaged     | "#10.bells.nobody.sta"
+}
+
+type Change = call | clear | left_feet | guests | tune | ready_made
+
+// A link from another site loads the page afresh, where one that's pasted in doesn't.
+type Step = change(Change) | paste(Link) | follow(Link) | back | forward | reload | undo
+type Steps = List<Step> where it.size <= 12
+
+fn make(change: Change, tab: BrowserTab) {
+  match change {
+    :call => tab.press_in("Call Mirror", "enter")
+    :clear => if tab.is_enabled("Clear") { tab.click("Clear") }
+    :left_feet => tab.click(css(".choice", showing: "Dev"))
+    :guests => tab.type("Guests", "10")
+    :tune => tab.type("Tune", "Do re mi")
+    :ready_made => {
+      tab.click("Try a dance")
+      tab.click("First Steps")
+    }
+  }
+}
+
+// Reads the dance off the page's controls, and writes it as a link.
+fn shown(tab: BrowserTab) -> Text {
+  choice = tab.texts(css(".choice[aria-pressed=true] .who"))[0]
+  guest = tab.texts(css(".choice .who"))[1..].find(choice).map(number => "{number}") else "nobody"
+  figures = called(tab).flat_map(title => Figure.all.filter(figure => figure.title == title))
+  words = ["#{tab.count(css(".guest"))}", tab.value("Tune"), guest] + figures.map(it => "{it.name}")
+  words.join(".")
+}
+
+// Returns the dance that the address stands for.
+fn addressed(tab: BrowserTab) -> Text {
+  if tab.address().cut('#').1 is some(words) { "#{words}" } else { Link.first_steps.address }
+}
+
+// `dances` is all that the tab should remember, and ends with the one that's showing.
+fn check_session(first: Link, steps: [Step]) {
+  tab = open_tab("/{first.address}")
+  var dances: List<Text> = [shown(tab)], behind = 0, ahead = 0, loads = 0
+  for step in steps {
+    before = tab.address()
+    match step {
+      :change(change) => make(change, tab)
+      :paste(link) => {
+        address = "{before.cut('#').0}{link.address}"
+        if address == before { continue }
+        tab.visit(address)
+        (behind, ahead) = (behind + 1, 0)
+      }
+      :follow(link) => {
+        (behind, ahead, loads) = (behind + 1, 0, loads + 1)
+        tab.visit("/?load={loads}{link.address}")
+      }
+      :back => if behind > 0 {
+        tab.back()
+        (behind, ahead) = (behind - 1, ahead + 1)
+      }
+      :forward => if ahead > 0 {
+        tab.forward()
+        (behind, ahead) = (behind + 1, ahead - 1)
+      }
+      :reload => tab.reload()
+      :undo => if dances.size > 1 {
+        tab.click("Undo")
+        _ = dances.pop()
+      }
+    }
+
+    if step is :reload | :undo | :paste(:damaged) | :follow(:damaged) {
+      expect shown(tab) == dances.last()
+    } else if shown(tab) != dances.last() {
+      dances.push(shown(tab))
+    }
+
+    if step is :paste(link) | :follow(link) and link is not :damaged {
+      expect shown(tab) == if link is :bare { Link.first_steps.address } else { link.address }
+    }
+
+    expect addressed(tab) == shown(tab) and tab.is_enabled("Undo") == (dances.size > 1)
+  }
+
+  for dance in reverse dances[..dances.size - 1] {
+    tab.click("Undo")
+    expect shown(tab) == dance and addressed(tab) == dance
+  }
+
+  expect tab.is_disabled("Undo")
+}
+
+test "Undo goes back through every dance that the tab has shown" (first: Link, steps: Steps) {
+  set_time_limit(2m)
+  check_session(first, steps)
+}
