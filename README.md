@@ -17,15 +17,26 @@ It's written in Stet, whose pages are experimental. This one has been tried only
 - Give somebody **two left feet**. Each guest's button shows what that would do to the count.
 - **Everybody's route** charts the dance, with each round's melody below it. Pick a round to hear it, or a guest to follow them.
 - **Try a dance** has five that are ready-made, and **Copy link** shares yours.
-- **Your dance card** has six dares. They're stamped when a change of yours meets one, and not by opening a link.
+- **Undo** brings back the dance before, with its figures, guests, left feet and tune.
+- **Your dance card** has six dares. They're stamped when a change of yours meets one, and not by a link or by Undo.
 
-Changing the figures, the guests or the left feet starts the dance again from its opening. Opening a link also clears Undo. A hidden tab waits. If the browser holds the sound, as in a phone call, the dance goes on in silence, and only one note waits for it.
+Changing the figures, the guests or the left feet starts the dance again from its opening. A hidden tab waits. If the browser holds the sound, as in a phone call, the dance goes on in silence, and only one note waits for it.
+
+### Undo and its limits
+
+- Every change is one step, and so is opening a link in the same tab, whether by Back, Forward or a link from another site. The page's address with no `#` is a link to First Steps.
+- A damaged link or a reload is no step. Nor is a link or a change that leaves just what was showing.
+- The latest 50 steps last through a reload or a visit to another site. Until then there can be 1,000.
+- Each tab keeps its own steps, and they may end when it closes.
+- If the browser won't save, Undo works until a reload, and then has no steps. Saved steps that can't be read are dropped.
 
 ## The rules that it keeps
 
 1. After every figure, each place holds exactly one dancer.
 2. The left-footed guest affects a figure only from the head.
 3. A homecoming is the first round that ends with all the places and the direction as they were at the start.
+4. Whatever replaced your dance in this tab, one Undo brings it back exactly, with or without a reload in between.
+5. The dance on the floor is always the one in the forecast and the address.
 
 The brief left some things open, and the owner has settled them.
 

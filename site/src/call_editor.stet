@@ -11,11 +11,7 @@ pub view CallEditor() {
   <section class="panel" aria-labelledby="calls-title" tabindex="-1">
     <header>
       <h2 id="calls-title">"Call the figures"</h2>
-      <button
-        class="ghost small"
-        disabled={not caller.history.can_undo()}
-        on.click={caller.undo_change()}
-      >
+      <button class="ghost small" disabled={not caller.can_undo} on.click={caller.undo_change()}>
         <Icon name={icons.undo_2}/>"Undo"
       </button>
       <button

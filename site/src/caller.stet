@@ -1,7 +1,6 @@
 // The caller's sheet, what follows from it, and the ways to change it.
 import router
 import extra/sortable
-import extra/undo { History }
 import widgets/toasts
 import ./dance_card
 import ./figures { Figure, RingSize }
@@ -9,11 +8,16 @@ import ./link
 import ./player
 import ./repertoire
 import ./sheet { Sheet }
+import ./tab_storage
+import ./trail { Trail }
 import ./tunes { Tune }
 
-pub var sheet = repertoire.first_steps
-pub var history = History<Sheet>.new()
+// Until the first link is opened, this only stands in, and isn't a dance for Undo to bring back.
+var trail = Trail(repertoire.first_steps)
+var has_opened_link = false
 
+pub live sheet = @trail.sheet
+pub live can_undo = @trail.can_undo()
 pub live dance = @sheet.dance()
 pub live homecoming = @dance.homecoming()
 
@@ -33,30 +37,29 @@ pub fn set_tune(tune: Tune) { change(it => it.tune = tune) }
 
 pub fn open(other: Sheet) { change(it => it = other) }
 
-pub fn undo_change() {
-  var earlier = copy @sheet
-  if @history.undo(edit earlier) { publish(earlier) }
-}
+pub fn undo_change() { publish(@trail.undone()) }
 
 fn change(make_change: fn(edit Sheet)) {
-  var changed = copy @sheet
-  @history.change(edit changed, make_change)
+  var changed = copy @sheet, next = copy @trail
+  make_change(edit changed)
   if changed.dance() != @dance { dance_card.stamp(changed.dance()) }
-  publish(changed)
+  next.show(changed)
+  publish(next)
 }
 
 // The address always holds the sheet, so that it can be reloaded or shared.
-fn publish(next: Sheet) {
+fn publish(next: Trail) {
   adopt(next)
-  router.replace("#{link.encode(next)}")
+  router.replace("#{link.encode(next.sheet)}")
 }
 
 // Rounds are counted from the opening, so a dance that has changed starts again from there.
-fn adopt(next: Sheet) {
-  claim if next.dance() != (old @sheet).dance() { player.rewind called }
+fn adopt(next: Trail) {
+  claim if next.sheet.dance() != (old @trail).sheet.dance() { player.rewind called }
 
-  is_new_dance = next.dance() != @dance
-  @sheet = next
+  is_new_dance = next.sheet.dance() != @dance
+  @trail = next
+  tab_storage.save(next)
   if is_new_dance { player.rewind() }
 }
 
@@ -64,13 +67,20 @@ task open_links {
   restart on router.fragment()
 
   text = router.fragment()
-  if text == link.encode(@sheet) { return }
   linked: Sheet? = if text.is_empty() { repertoire.first_steps } else { link.decode(text) }
+  var next = if @has_opened_link {
+    copy @trail
+  } else {
+    tab_storage.load() else Trail(linked else @sheet)
+  }
+
+  @has_opened_link = true
   if linked is some(found) {
-    @history.clear()
-    adopt(found)
+    // The calls keep their ids when the address has only followed a change.
+    if text != link.encode(next.sheet) { next.show(found) }
+    adopt(next)
   } else {
     toasts.show("That link doesn't hold a whole dance.", kind: :warning)
-    publish(@sheet)
+    publish(next)
   }
 }

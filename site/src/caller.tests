@@ -1,4 +1,4 @@
-import test_tabs { BrowserTab, becomes_true, css, open_tab }
+import test_tabs { BrowserTab, becomes_true, css, open_blank_tab, open_tab }
 import ./helpers { SilentSpeaker, called, detail, forecast, headline }
 import ./synth { Speaker }
 
@@ -32,6 +32,7 @@ test "every kind of change in mid-dance starts again from the opening" {
 }
 
 test "after the left feet change hands in mid-dance, the bow comes in the new forecast's round" {
+  set_time_limit(2m)
   tab = open_tab("/")
   tab.set_frame_rate(10)
   tab.type("Tempo", "500")
@@ -65,8 +66,10 @@ test "a damaged link leaves the dance, its place and its Undo as they were" {
   tab.visit("/#10.bells.nobody.sta")
   expect tab.is_visible("That link doesn't hold a whole dance.")
   expect tab.address() == "/#8.hill.5.partners.cross" and detail(tab).starts_with("Round 1 ")
+  if each(false, true) { tab.reload() }
   tab.click("Undo")
   expect called(tab) == ["Swap partners", "Cross the circle", "Two along"]
+  expect tab.is_disabled("Undo")
 }
 
 test "a dance that was cleared comes back with one Undo, even after two reloads" {
@@ -81,4 +84,69 @@ test "a dance that was cleared comes back with one Undo, even after two reloads"
   expect tab.texts(css(".guest:has(.party-hat) .name")) == ["Finn"]
   expect forecast(tab) == "Home after 12 rounds" and tab.is_disabled("Undo")
   expect tab.address() == "/#12.bells.5.cast.star.mirror.chain.ends"
+}
+
+test "each tab keeps its own steps" {
+  tab = open_tab("/#8.hill.5.partners.cross.along")
+  make(:left_feet, tab)
+  expect forecast(tab) == "Home after 8 rounds"
+  second = open_tab("/#10.bells.nobody.star")
+  expect second.is_disabled("Undo")
+  second.click("Call Mirror")
+  before = second.screen()
+  tab.reload()
+  tab.click("Undo")
+  expect tab.texts(css(".choice[aria-pressed=true] .who")) == ["Finn"]
+  expect forecast(tab) == "Home after 4 rounds" and tab.is_disabled("Undo")
+  expect second.screen() == before
+}
+
+test "the latest fifty steps last through a reload, and earlier ones until then" {
+  set_time_limit(2m)
+  (reloads, steps) = each((true, 50), (false, 55))
+  tab = open_tab("/#8.hill.0")
+  links = List.filled_by(56, i => "/#{8 + i / 8 % 5 * 2}.hill.{i % 8}")
+  for address in links[1..] { tab.visit(address) }
+
+  if reloads { tab.reload() }
+  for step in 1..=steps {
+    tab.click("Undo")
+    expect tab.address() == links[55 - step]
+  }
+
+  expect tab.is_disabled("Undo")
+}
+
+test "Undo works in a browser that won't save" {
+  tab = open_blank_tab()
+  tab.set_storage_full(true)
+  tab.visit("/#8.hill.5.partners.cross.along")
+  tab.click("Clear")
+  tab.visit("/#10.bells.nobody.star")
+  tab.click("Undo")
+  expect called(tab).is_empty()
+  tab.click("Undo")
+  expect called(tab) == ["Swap partners", "Cross the circle", "Two along"]
+}
+
+test "once a save has failed, a reload doesn't offer steps that skip a dance" {
+  tab = open_tab("/#8.hill.0.star")
+  tab.click("Call Mirror")
+  tab.set_storage_full(true)
+  tab.click("Call Cast off")
+  tab.click("Call Cast off")
+  tab.reload()
+  expect tab.address() == "/#8.hill.0.star.mirror.cast.cast" and tab.is_disabled("Undo")
+}
+
+test "saved steps that can't be read are dropped, and the page opens as usual" {
+  tab = open_blank_tab()
+  tab.store(:session, "undo", each("", "null", `{"links":["8.hill.0.st`, `{"links":["9.hill.0"]}`))
+  tab.visit("/#10.bells.nobody.star")
+  expect forecast(tab) == "Home after 3 rounds" and tab.is_disabled("Undo")
+  expect tab.count(css(".toast")) == 0
+  tab.click("Clear")
+  tab.reload()
+  tab.click("Undo")
+  expect called(tab) == ["Star of three"]
 }

@@ -15,3 +15,12 @@ test "somebody else's link earns no stamp, even with a new tune" {
   tab.type("Tune", "Do re mi")
   expect tab.is_visible("0 of 6 dares met")
 }
+
+test "neither a link nor Undo stamps a dare, with or without a reload" {
+  tab = open_tab("/")
+  tab.visit("/#14.hill.nobody.along")
+  tab.click("Clear")
+  if each(false, true) { tab.reload() }
+  tab.click("Undo")
+  expect tab.is_visible("Home after 7 rounds") and tab.is_visible("0 of 6 dares met")
+}
