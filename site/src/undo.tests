@@ -1,4 +1,5 @@
 // Whatever replaces the dance in a tab, one Undo brings it back.
+import random
 import test_tabs { BrowserTab, css, open_tab }
 import ./figures { Figure }
 import ./helpers { called }
@@ -17,7 +18,6 @@ type Change = call | clear | left_feet | guests | tune | ready_made
 
 // A link from another site loads the page afresh, where one that's pasted in doesn't.
 type Step = change(Change) | paste(Link) | follow(Link) | back | forward | reload | undo
-type Steps = List<Step> where it.size <= 12
 
 fn make(change: Change, tab: BrowserTab) {
   match change {
@@ -101,7 +101,15 @@ fn check_session(first: Link, steps: [Step]) {
   expect tab.is_disabled("Undo")
 }
 
-test "Undo goes back through every dance that the tab has shown" (first: Link, steps: Steps) {
-  set_time_limit(2m)
-  check_session(first, steps)
+// Each session starts a Chromium, so a few long ones cost less than many short ones.
+test "Undo goes back through every dance that the tab has shown" {
+  set_time_limit(3m)
+  first = each(Link.all)
+  var steps: List<Step> = [:back, :forward, :reload, :undo]
+  steps = steps + steps + Change.all.map(change => Step.change(change))
+  for link in Link.all { steps.extend([:paste(link), :follow(link)]) }
+
+  var rng = random.new(u64(Int(first))), session = steps + steps + steps
+  rng.shuffle(edit session)
+  check_session(first, session)
 }
