@@ -1,4 +1,5 @@
 // The caller's sheet, what follows from it, and the ways to change it.
+import browser
 import router
 import extra/sortable
 import widgets/toasts
@@ -63,17 +64,11 @@ fn adopt(next: Trail) {
   if is_new_dance { player.rewind() }
 }
 
-task open_links {
-  restart on router.fragment()
-
+fn open_link() {
   text = router.fragment()
   linked: Sheet? = if text.is_empty() { repertoire.first_steps } else { link.decode(text) }
-  var next = if @has_opened_link {
-    copy @trail
-  } else {
-    tab_storage.load() else Trail(linked else @sheet)
-  }
-
+  own = if @has_opened_link { copy @trail } else { Trail(linked else @sheet) }
+  var next = tab_storage.take_over() else own
   @has_opened_link = true
   if linked is some(found) {
     // The calls keep their ids when the address has only followed a change.
@@ -83,4 +78,15 @@ task open_links {
     toasts.show("That link doesn't hold a whole dance.", kind: :warning)
     publish(next)
   }
+}
+
+task open_links {
+  restart on router.fragment()
+
+  open_link()
+}
+
+// Coming back to a page that was frozen opens its link again, though its address hasn't changed.
+task open_link_on_waking {
+  window.on_pageshow(event => if event.persisted { open_link() })
 }
