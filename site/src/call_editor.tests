@@ -1,5 +1,7 @@
 import test_tabs { css, open_tab, wait }
-import ./helpers { SilentSpeaker, called, forecast, headline, standing }
+import ./helpers {
+  SilentSpeaker, called, forecast, headline, open_explanations, open_phone, standing,
+}
 import ./synth { Speaker }
 
 with test_tabs, Speaker = SilentSpeaker {}
@@ -76,4 +78,14 @@ test "a figure's button draws just the dancers that it moves" {
   expect tab.count(css(moving)) == 2
   expect tab.attribute(css("{moving}:first-child path"), "d")
     == "M 0.0 -220.0 Q 167.2 0.0 0.0 220.0"
+}
+
+test "a finger can read about Grand chain while the dance goes on, and one tap still calls it" {
+  tab = open_phone("/#8.hill.5.partners.cross.along")
+  tab.tap("Dance")
+  open_explanations(tab)
+  expect tab.is_visible("Partners set off in opposite directions, two places each.")
+  expect tab.is_visible("Pause") and tab.address() == "/#8.hill.5.partners.cross.along"
+  tab.tap("Call Grand chain")
+  expect tab.address() == "/#8.hill.5.partners.cross.along.chain"
 }

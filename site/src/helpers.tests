@@ -1,4 +1,4 @@
-import test_tabs { BrowserTab, css }
+import test_tabs { BrowserTab, css, open_blank_tab }
 import ./score { Sound }
 import ./synth { Speaker }
 import ./tunes
@@ -34,3 +34,16 @@ pub fn sung() -> Text {
 
 pub fn called(tab: BrowserTab) -> List<Text> { tab.texts(css(".call")) }
 pub fn forecast(tab: BrowserTab) -> Text { tab.texts(css(".forecast h2")).join("") }
+
+pub fn open_phone(address: Str) -> BrowserTab {
+  tab = open_blank_tab()
+  tab.add_touch_screen()
+  tab.resize(390, 800)
+  tab.visit(address)
+  tab
+}
+
+// Taps whatever offers to unfold some more words.
+pub fn open_explanations(tab: BrowserTab) {
+  for text in tab.texts(css("summary")) { tab.tap(css("summary", text: text)) }
+}
