@@ -13,7 +13,7 @@ It's written in Stet, whose pages are experimental. This one has been tried only
 ## How to use it
 
 - Press **Dance**, with your sound on. **Step** plays one figure or one melody.
-- **Call the figures** to build a round of up to twelve, and drag them into order. The page says at once how many rounds it takes to get home.
+- **Call the figures** to build a round of up to twelve, and drag them into order. The page says at once how many rounds it takes to get home. **What does each figure do?** unfolds all nine descriptions, which are also the buttons' tooltips.
 - Give somebody **two left feet**. Each guest's button shows what that would do to the count.
 - **Everybody's route** charts the dance, with each round's melody below it. Pick a round to hear it, or a guest to follow them.
 - **Try a dance** has five that are ready-made, and **Copy link** shares yours.

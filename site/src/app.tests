@@ -62,7 +62,7 @@ test "Tab shows every tooltip on the page, however many figures are called" {
   set_time_limit(2m)
   tab = open_tab("/#8.hill.nobody" + ".cross".repeat(each(0, 1, 11, 12)))
   var shown = Set<Text>()
-  for _ in 0..tab.count(css("button, input, select, a, [tabindex]")) {
+  for _ in 0..tab.count(css("button, input, select, summary, a, [tabindex]")) {
     tab.press("tab")
     wait(500ms)
     for tip in tab.texts(css("[role=tooltip]")) { shown.add(tip) }

@@ -14,6 +14,9 @@ h2 { margin-inline-end: auto; }
 
 .figures button:hover:not([aria-disabled="true"]) { border-color: var(--primary); }
 
+.descriptions { display: grid; gap: 0.5rem; margin: 0; padding: 0; list-style: none; }
+.descriptions li { display: flex; align-items: center; gap: 0.7rem; margin: 0; }
+
 .round { display: grid; gap: 0.4rem; padding: 0.6rem; border-radius: 12px; background: var(--background); }
 .hint { color: var(--muted-foreground); font-size: 0.85rem; }
 .calls { display: flex; flex-wrap: wrap; gap: 0.35rem; min-height: 2.2rem; }

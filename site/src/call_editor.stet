@@ -35,8 +35,24 @@ pub view CallEditor() {
         </button>
       }
     </div>
+    <Descriptions/>
     <Round/>
   </section>
+}
+
+// A touch screen shows no tooltips.
+view Descriptions() {
+  <details>
+    <summary>"What does each figure do?"</summary>
+    <ul class="descriptions">
+      for figure in Figure.all {
+        <li>
+          <Diagram figure={figure}/>
+          <div><strong>{figure.title}</strong><p class="muted">{figure.description}</p></div>
+        </li>
+      }
+    </ul>
+  </details>
 }
 
 view Round() {
