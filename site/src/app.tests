@@ -1,5 +1,5 @@
 import test_tabs { BrowserTab, css, open_tab, wait }
-import ./helpers { SilentSpeaker, open_explanations, open_phone }
+import ./helpers { SilentSpeaker, in_pager, open_explanations, open_phone }
 
 with test_tabs, Speaker = SilentSpeaker {}
 
@@ -54,7 +54,9 @@ test "no forecast or announcement moves the buttons below it, in any width of wi
     if steps > 0 { tab.click("Start over") }
   }
 
-  for button in ["Page 246", "Previous page", "Round 2929"] { tab.click(button) }
+  for button in ["Page 246", "Previous page"] { tab.click(in_pager("below", button)) }
+
+  tab.click("Round 2929")
   expect button_depths(tab) == depths
 }
 

@@ -34,19 +34,24 @@ pub view Chart() {
       </p>
     </header>
     <FollowButtons/>
+    <Pager label="Pages, above the rounds"/>
     <div class="rounds" style.--figures={caller.sheet.calls.size}>
       for round in (@shown_page - 1) * rounds_on_page..@shown_page * rounds_on_page
           if round <= (@last_round else round) {
         <RoundChart round={round}/>
       }
     </div>
-    if @page_count > 1 {
-      <Pagination
-        page={@shown_page}
-        page_count={@page_count}
-        label="Pages of rounds"
-        on.change={@browsed_page = value}
-      />
-    }
+    <Pager label="Pages, below the rounds"/>
   </section>
+}
+
+view Pager(label: Str) {
+  if @page_count > 1 {
+    <Pagination
+      page={@shown_page}
+      page_count={@page_count}
+      label={label}
+      on.change={@browsed_page = value}
+    />
+  }
 }

@@ -1,6 +1,6 @@
 import test_tabs { BrowserTab, css, open_tab, wait }
 import ./dance { Dance }
-import ./helpers { SilentSpeaker, detail, headline, standing, sung }
+import ./helpers { SilentSpeaker, detail, headline, in_pager, standing, sung }
 import ./plain
 import ./synth { Speaker }
 import ./guests
@@ -50,7 +50,7 @@ test "a long dance turns its pages as it goes, and its homecoming can be jumped 
   tab.click("Step")
   wait(2s)
   expect first_shown(tab) == "Round 12"
-  tab.click("Next page")
+  tab.click(in_pager("below", "Next page"))
   tab.click("Round 30, home")
   expect headline(tab) == "Homecoming!" and tab.count(css(".round-chart")) == 7
   tab.click("Clear")
@@ -60,7 +60,7 @@ test "a long dance turns its pages as it goes, and its homecoming can be jumped 
 test "a dance that never gets home has no last page" {
   tab = open_tab("/")
   tab.click(css(".choice", showing: "Bo"))
-  for _ in 0..3 { tab.click("Next page") }
+  for _ in 0..3 { tab.click(in_pager("below", "Next page")) }
   expect first_shown(tab) == "Round 36" and tab.count(css(".round-chart .home")) == 0
 }
 
@@ -83,7 +83,7 @@ test "every page of a large ring's chart has the model's rings, melodies and stu
   rings = plain.rounds(dance)
   tab = open_tab("/#10.scale.0.cast.chain")
   for round, ring in rings {
-    if round > 0 and round % 12 == 0 { tab.click("Next page") }
+    if round > 0 and round % 12 == 0 { tab.click(in_pager("below", "Next page")) }
     expect tab.attribute(css("[data-round='{round}']"), "aria-description")
       == ring.melody().map(guest => scale[guest]).join(" ")
     expect tab.count(in_round(round, ".backward")) == if ring.is_backward { 1 } else { 0 }
@@ -100,19 +100,19 @@ test "every page of a large ring's chart has the model's rings, melodies and stu
       == "M 0 {a} C 0.5 {a} 0.5 {b} 1 {b} C 1.5 {b} 1.5 {c} 2 {c} h 1"
   }
 
-  expect rings.size == 61 and tab.is_disabled("Next page")
+  expect rings.size == 61 and tab.is_disabled(in_pager("below", "Next page"))
 }
 
 test "the last pages of a dance of hundreds of rounds can be heard, up to the homecoming" {
   rings = plain.rounds(Dance { size: 16, figures: [:along, :corners, :star], left_footed: 0 })
   tab = open_tab("/#16.scale.0.along.corners.star")
-  tab.click("Page 36")
-  tab.click("Previous page")
+  tab.click(in_pager("below", "Page 36"))
+  tab.click(in_pager("below", "Previous page"))
   tab.click("Round 419")
   expect tab.texts(css(".guest:has(.singing) .name")) == [guests.name(rings[419].guests[0])]
   expect detail(tab).starts_with("Round 419 of 420 ")
   expect tab.name_of(css(".round-chart[aria-current]")) == "Round 419"
-  tab.click("Next page")
+  tab.click(in_pager("below", "Next page"))
   tab.click("Round 420, home")
   expect headline(tab) == "Homecoming!" and detail(tab).starts_with("Round 420 of 420 ")
 }
@@ -125,4 +125,17 @@ test "a bead is in its guest's row, and a melody runs from left to right" {
   // Elsa stands in the last place, and sings second since the spotlight runs backward.
   expect tab.attribute(css("[data-round='1'] .bead", text: "E"), "y") == "140"
   expect tab.attribute(css(".tone.sounding"), "x") == "20%"
+}
+
+const long_dance =
+  "/#16.hill.8.cast.mirror.partners.corners.partners.mirror.cross.along.ends.partners.along.ends"
+
+test "there's a pager above the rounds as well as below, and both show the same page" {
+  tab = open_tab(long_dance)
+  expect tab.count(css("nav + .rounds + nav")) == 1
+  tab.click(in_pager(each("above", "below"), "Page 123"))
+  expect tab.texts(css("nav [aria-current]")) == ["123", "123"]
+  expect tab.count(css(".round-chart")) == 7 and tab.count(in_round(1470, ".home")) == 1
+  tab.visit("/#8.hill.5.partners.cross.along")
+  expect tab.count(css("nav")) == 0
 }

@@ -47,3 +47,8 @@ pub fn open_phone(address: Str) -> BrowserTab {
 pub fn open_explanations(tab: BrowserTab) {
   for text in tab.texts(css("summary")) { tab.tap(css("summary", text: text)) }
 }
+
+// `side` is "above" or "below".
+pub fn in_pager(side: Str, button: Str) -> Text {
+  css("nav[aria-label='Pages, {side} the rounds'] [aria-label='{button}']")
+}
