@@ -20,7 +20,7 @@ It's written in Stet, whose pages are experimental. This one has been tried only
 - **Undo** brings back the dance before, with its figures, guests, left feet and tune.
 - **Your dance card** has six dares. They're stamped when a change of yours meets one, and not by a link or by Undo.
 
-Changing the figures, the guests or the left feet starts the dance again from its opening. A hidden tab waits. If the browser holds the sound, as in a phone call, the dance goes on in silence, and only one note waits for it.
+A count or number of a round is written with its comma, as in "Round 1,470". Changing the figures, the guests or the left feet starts the dance again from its opening. A hidden tab waits. If the browser holds the sound, as in a phone call, the dance goes on in silence, and only one note waits for it.
 
 ### Undo and its limits
 

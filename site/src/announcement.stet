@@ -41,7 +41,7 @@ fn song_headline(song: Phrase) -> Str {
 fn detail(phrase: Phrase, homecoming: Int?) -> Text {
   if phrase.round == 0 { return "Each guest sings as the spotlight reaches them." }
   ring = phrase.ring
-  total = if homecoming is some(rounds) { " of {rounds}" } else { "" }
+  total = if homecoming is some(rounds) { " of {rounds.with_commas()}" } else { "" }
   in_place = ring.guests.count(guest => ring.guests[guest] == guest)
-  "Round {phrase.round}{total} · {in_place} of {ring.size} in place · spotlight {ring.direction.name}"
+  "Round {phrase.round.with_commas()}{total} · {in_place} of {ring.size} in place · spotlight {ring.direction.name}"
 }

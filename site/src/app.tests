@@ -56,7 +56,7 @@ test "no forecast or announcement moves the buttons below it, in any width of wi
 
   for button in ["Page 246", "Previous page"] { tab.click(in_pager("below", button)) }
 
-  tab.click("Round 2929")
+  tab.click("Round 2,929")
   expect button_depths(tab) == depths
 }
 

@@ -1,6 +1,6 @@
 import test_tabs { BrowserTab, css, open_tab, wait }
 import ./dance { Dance }
-import ./helpers { SilentSpeaker, detail, headline, in_pager, standing, sung }
+import ./helpers { SilentSpeaker, detail, headline, in_pager, open_phone, standing, sung }
 import ./plain
 import ./synth { Speaker }
 import ./guests
@@ -138,4 +138,20 @@ test "there's a pager above the rounds as well as below, and both show the same 
   expect tab.count(css(".round-chart")) == 7 and tab.count(in_round(1470, ".home")) == 1
   tab.visit("/#8.hill.5.partners.cross.along")
   expect tab.count(css("nav")) == 0
+}
+
+test "every count and number of a round has its comma, and fits a small phone" {
+  tab = open_phone(long_dance)
+  tab.resize(340, 700)
+  expect tab.texts(css(".count")) == ["1,470"]
+  expect tab.texts(css(".choice", showing: "Ivo")) == ["Ivo 1,470"]
+  tab.tap(in_pager("above", "Page 123"))
+  expect tab.texts(css(".round-chart:last-child .title")) == ["Round 1,470 home"]
+  tab.tap("Round 1,470, home")
+  expect detail(tab).starts_with("Round 1,470 of 1,470 ")
+  for text in [tab.screen()] + tab.texts(css("main")) {
+    expect not any at in 0..text.size - 3 { text.bytes[at..at + 4].all(byte => byte.is_digit()) }
+  }
+
+  expect not tab.overflows_horizontally(css("html, nav, .forecast, .choice, .title"))
 }

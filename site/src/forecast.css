@@ -10,12 +10,20 @@
   color: #33190c;
 }
 
-.count { min-width: 3.5rem; flex: none; font: 700 3.6rem / 1 var(--font-heading); text-align: center; }
+.count {
+  --size: 3.6rem;
+  min-width: 3.5rem;
+  flex: none;
+  font: 700 var(--size) / 1 var(--font-heading);
+  text-align: center;
+}
+
+.thousands { font-size: calc(0.85 * var(--size)); }
 .reprise { font-style: italic; font-weight: 600; }
 
 @media (width < 34rem) {
   .forecast { min-height: 7.5rem; }
-  .count { font-size: 2.6rem; }
+  .count { --size: 2.6rem; }
 }
 
 @media (width < 24rem) {

@@ -9,7 +9,7 @@ pub view Forecast() {
         "Call a figure to set the ring moving."
       </Answer>
     } else if caller.homecoming is some(rounds) {
-      <Answer count="{rounds}" title="Home after {rounds.with_noun("round", "rounds")}">
+      <Answer count={rounds.with_commas()} title="Home after {rounds.with_noun("round", "rounds")}">
         "That's the first round to end with every guest in place and the spotlight going clockwise."
       </Answer>
     } else if caller.sheet.left_footed is some(guest) {
@@ -24,12 +24,12 @@ pub view Forecast() {
 view Answer(count: Str, title: Str, children: view()) {
   live reprise = caller.dance.reprise()
 
-  <strong class="count" aria-hidden="true">{count}</strong>
+  <strong class="count" class.thousands={count.has(',')} aria-hidden="true">{count}</strong>
   <div>
     <h2>{title}</h2>
     if @reprise is some(round) and @reprise != caller.homecoming {
       <p class="reprise">
-        "Listen for round {round}: the opening melody sneaks back, sung from the wrong places."
+        "Listen for round {round.with_commas()}: the opening melody sneaks back, sung from the wrong places."
       </p>
     } else {
       <p>children()</p>

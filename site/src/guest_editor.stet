@@ -60,7 +60,7 @@ view Choice(dance: Dance, guest: Int?) {
       if dance.figures.is_empty() {
         "?"
       } else if @homecoming is some(rounds) {
-        "{rounds}"
+        {rounds.with_commas()}
       } else {
         "∞"
       }

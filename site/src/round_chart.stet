@@ -13,7 +13,7 @@ const staff_height = 56
 
 pub view RoundChart(round: Int) {
   live trace = routes.trace_round(caller.dance, round)
-  live title = if round == 0 { "Opening" } else { "Round {round}" }
+  live title = if round == 0 { "Opening" } else { "Round {round.with_commas()}" }
   live is_homecoming = caller.homecoming == round
   live notes = @trace.ending.melody().map(guest => tunes.note_name(caller.sheet.pitch(guest)))
 
