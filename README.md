@@ -15,7 +15,7 @@ It's written in Stet, whose pages are experimental. This one has been tried only
 - Press **Dance**, with your sound on. **Step** plays one figure or one melody.
 - **Call the figures** to build a round of up to twelve, and drag them into order. The page says at once how many rounds it takes to get home. **What does each figure do?** unfolds all nine descriptions, which are also the buttons' tooltips.
 - Give somebody **two left feet**. Each guest's button shows what that would do to the count.
-- **Everybody's route** charts the dance, with each round's melody below it. Pick a round to hear it, or a guest to follow them. A long dance has a pager above its rounds and another below.
+- **Everybody's route** charts the dance, with each figure's name over its column and each round's melody below. Pick a round to hear it, or a guest to follow them. A long dance has a pager above its rounds and another below.
 - **Try a dance** has five that are ready-made, and **Copy link** shares yours.
 - **Undo** brings back the dance before, with its figures, guests, left feet and tune.
 - **Your dance card** has six dares. They're stamped when a change of yours meets one, and not by a link or by Undo.

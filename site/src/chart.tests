@@ -1,5 +1,6 @@
 import test_tabs { BrowserTab, css, open_tab, wait }
 import ./dance { Dance }
+import ./figures { Figure }
 import ./helpers { SilentSpeaker, detail, headline, in_pager, open_phone, standing, sung }
 import ./plain
 import ./synth { Speaker }
@@ -153,5 +154,48 @@ test "every count and number of a round has its comma, and fits a small phone" {
     expect not any at in 0..text.size - 3 { text.bytes[at..at + 4].all(byte => byte.is_digit()) }
   }
 
-  expect not tab.overflows_horizontally(css("html, nav, .forecast, .choice, .title"))
+  expect not tab.overflows_horizontally(css("html, nav, .forecast, .choice, .title, .column-name"))
+}
+
+test "each round names its columns, and a red band is under the name of the figure that's reversed" {
+  tab = open_tab("/#8.hill.5.partners.cross.along")
+  expect tab.count(in_round(0, ".column-name")) == 0
+  for round in 1..=4 {
+    expect tab.texts(in_round(round, ".column-name"))
+      == ["Swap partners", "Cross the circle", "Two along"]
+    reversed: List<Text> = if round is 1 | 3 { ["Two along"] } else { [] }
+    expect tab.texts(in_round(round, ".reversed")) == reversed
+    if reversed.is_empty() { continue }
+    name = tab.bounding_box(in_round(round, ".reversed"))
+    band = tab.bounding_box(in_round(round, ".stumble"))
+    expect (name.x - band.x).abs() < 1.0 and (name.width - band.width).abs() < 1.0
+  }
+}
+
+test "every name keeps within its own column, for any number of figures and in any width" {
+  set_time_limit(3m)
+  tab = open_phone("/")
+  tab.resize(each(340, 390, 560, 1000, 1280), 800)
+  figures = Figure.all[..] + Figure.all
+  for count in 1..=12 {
+    called = figures[..count]
+    tab.visit("/#8.hill.0.{called.map(figure => "{figure.name}").join(".")}")
+    expect tab.texts(in_round(1, ".column-name")) == called.map(figure => "{figure.title}")
+    round = tab.bounding_box(css("[data-round='1']"))
+    title = tab.bounding_box(in_round(1, ".title"))
+    braid = tab.bounding_box(in_round(1, ".head-row"))
+    width = round.width / F64(count + 1)
+    for step, name in tab.bounding_boxes(in_round(1, ".column-name span")) {
+      left = round.x + F64(step) * width
+      expect left - 0.5 <= name.x and name.x + name.width <= left + width + 0.5
+      expect title.y + title.height - 0.5 <= name.y and name.y + name.height <= braid.y
+    }
+
+    // The opening has no names, but its routes have to meet those of a round that's beside it.
+    if tab.bounding_box(css("[data-round='0']")).y == round.y {
+      expect tab.bounding_box(in_round(0, ".head-row")).y == braid.y
+    }
+
+    expect not tab.overflows_horizontally(css("html, .column-name"))
+  }
 }

@@ -1,4 +1,12 @@
-.round-chart { display: block; padding: 0; border-radius: 10px; cursor: pointer; }
+.round-chart {
+  display: grid;
+  grid-template: auto 1fr auto auto / minmax(0, 1fr);
+  gap: 0;
+  padding: 0;
+  border-radius: 10px;
+  cursor: pointer;
+}
+
 .round-chart:hover, .round-chart[aria-current] { background: rgb(255 255 255 / 0.06); }
 .round-chart > svg { display: block; width: 100%; overflow: visible; }
 
@@ -6,6 +14,28 @@
 .title span { display: flex; align-items: center; gap: 0.2rem; font-size: 0.8rem; }
 .backward { color: var(--left-feet); }
 .home { color: var(--primary); }
+
+.column-names {
+  display: grid;
+  grid-template-columns: repeat(var(--columns), minmax(0, 1fr));
+  align-items: end;
+  align-self: end;
+  color: var(--muted-foreground);
+}
+
+.column-name { container-type: inline-size; display: grid; justify-content: center; padding-bottom: 0.25rem; }
+.column-name span { font-size: min(0.75rem, 22cqw); line-height: 1.15; text-align: center; }
+.reversed { color: var(--left-feet); }
+
+/* A name that has no room to lie across its column runs up it. */
+@container (width < 2.85rem) {
+  .column-name span {
+    font-size: 0.75rem;
+    white-space: nowrap;
+    writing-mode: vertical-rl;
+    rotate: 180deg;
+  }
+}
 
 .head-row { fill: var(--primary); opacity: 0.13; }
 .stumble { fill: var(--left-feet); opacity: 0.22; }

@@ -32,9 +32,21 @@ pub view RoundChart(round: Int) {
       }
       if @is_homecoming { <span class="home"><Icon name={icons.house}/>"home"</span> }
     </span>
+    <ColumnNames trace={@trace}/>
     <Braid trace={@trace}/>
     <Melody trace={@trace}/>
   </button>
+}
+
+// The last column is the song's, and the opening has no other.
+view ColumnNames(trace: Trace) {
+  <span class="column-names" style.--columns={trace.phrase_count()}>
+    for step, figure in caller.dance.figures if trace.round > 0 key step {
+      <span class="column-name" class.reversed={trace.stumbles.has(step)}>
+        <span>{figure.title}</span>
+      </span>
+    }
+  </span>
 }
 
 view Braid(trace: Trace) {
