@@ -7,7 +7,7 @@ It's written in Stet, whose pages are experimental. This one has been tried only
     stet run --watch       # serves it at http://127.0.0.1:8080, and needs Node 22.15 or later
     stet prove             # proves the claims
     stet test              # runs the tests, some of them in Chromium
-    stet test --scripts    # also records the page's sound and checks it
+    stet test --scripts    # also checks the built page's sound, and its Undo after another site
     stet release           # writes the site to site/dist
 
 ## How to use it
@@ -29,6 +29,7 @@ A count or number of a round is written with its comma, as in "Round 1,470". Cha
 - The latest 50 steps last through a reload or a visit to another site. Until then there can be 1,000.
 - Each tab keeps its own steps, and they may end when it closes.
 - If the browser won't save, Undo works until a reload, and then has no steps. Saved steps that can't be read are dropped.
+- The router holds the address back for about half a second after some fifty very quick changes. A reload in that moment opens the dance that the address had, and one Undo brings back the latest.
 
 ## The rules that it keeps
 
@@ -69,6 +70,9 @@ These hold for every size of ring, and for any figures and left feet.
 - In a figure, each guest is sent from their place to the one that they have in the next phrase. It counts as a stumble just when it begins with the left-footed guest at the head.
 - The rings that are worked out for the chart are the search's, in every round, and just the reversed figures are marked.
 
+**Undo** (trail.stet)
+- When the tab's trail of dances is given one with other figures, guests, left feet or tune, one Undo gives back exactly the one before. Given the same again, it adds no step. That the page passes every change and link to that trail, and saving it for a reload, are only tested.
+
 **The rest** (tunes.stet, score.stet, sheet.stet, dares.stet and caller.stet)
 - No two guests share a note. On each beat of a song, the score has the note of the guest in the spotlight, and no other guest's.
 - A called figure goes at the end of the round, unless that has twelve, and no round has more. Removing a figure takes just that one, and moving one loses and repeats none.
@@ -94,7 +98,10 @@ These hold for every size of ring, and for any figures and left feet.
 - That the floor, the beam, the chart and the counts show those rings. The floor and the beam are read back for every size of ring, and the chart for every page of a 60-round dance. They're compared with a plain model in plain.tests, which shares no code with the page. The search is compared with it too.
 - Which notes make up each tune, what the band plays, and that the player sends each beat's notes once and in order.
 - The sound. site/test/sound.mjs records the built page in Chromium, with eight guests and each of the four voices. It checks the pitch and side of each note in two songs, and that the beats are even, audible and not clipped. It also imitates a browser that holds the audio, and checks that notes don't pile up. Nothing checks that the timbres are pleasant, or tries real speakers.
-- Where a dragged figure lands, Undo, links, stamping and saving the dares, and fitting a phone.
+- Undo on the page, and that the address holds the dance that's showing. Five drawn sessions of changes, links, Back, Forward and reloads are compared with a plain list of dances. Other tests have two tabs, fifty steps, and storage that's full or damaged.
+- Undo after a visit to another site. site/test/frozen_page.mjs tries that in the built page, where Chromium freezes the page that's left and wakes it at Back.
+- Where a dragged figure lands, links, stamping and saving the dares, and fitting a phone.
+- That a finger can read every tooltip's words, that rounds have their commas, and that each column's name keeps within it, for one to twelve figures at five widths.
 - That Tab reaches every tooltip, and that the forecast and the announcement don't move the buttons below them, at five widths and with the test machine's fonts.
 
 ## Stet's parts
@@ -103,4 +110,6 @@ It uses the starter's look, icons, extra/sortable, extra/undo, data_table's pagi
 
 - extra/data_table's table, since the routes are a drawing and the left feet are a row of buttons.
 - dialog and tabs, since Undo takes the place of asking first, and the panels are meant to be seen together.
+- menus' Popover for the descriptions, since they should stay open while figures are called.
+- storage's slot for Undo's steps, since a slot can't remove them when a save fails.
 - shortcuts, since there are few commands and Tab reaches each of them.

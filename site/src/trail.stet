@@ -1,5 +1,4 @@
-// The sheet that's showing, with those that Undo can bring back. Nothing else can change its sheet,
-// so no code can replace a dance and leave no way back to it.
+// The sheet that's showing, with those that Undo can bring back.
 import json { Json }
 import extra/undo { History }
 import ./link
@@ -7,6 +6,7 @@ import ./sheet { Sheet }
 
 const saved_steps = 50
 
+// Other files can only put in a new sheet by `show`, which leaves a way back.
 pub type Trail { pub readonly sheet: Sheet, history: History<Sheet> }
   claim @history.max_steps >= saved_steps
 
@@ -39,7 +39,15 @@ pub fn Trail.undone(take self) -> Trail {
 }
 
 // The calls' ids are left out, since nobody sees them and a link doesn't keep them.
-fn is_alike(a: Sheet, b: Sheet) -> Bool { a.dance() == b.dance() and a.tune == b.tune }
+fn is_alike(a: Sheet, b: Sheet) -> Bool {
+  claim result
+    == (a.size == b.size
+      and a.left_footed == b.left_footed
+      and a.tune == b.tune
+      and a.calls.map(call => call.figure) == b.calls.map(call => call.figure))
+
+  a.dance() == b.dance() and a.tune == b.tune
+}
 
 // The oldest link is first, and the last is for the sheet that was showing.
 data Saved { links: List<Text> }
