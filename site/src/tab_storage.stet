@@ -26,5 +26,8 @@ pub fn take_over() -> Trail? {
 // lost. But it discards one that's sent a message, and Back then loads the page afresh.
 task listen_while_frozen {
   _ = await window.next_pagehide()
-  BroadcastChannel(key).on_message(_ => {})
+
+  // A browser that allows no storage may refuse a channel too, and has no steps to lose.
+  channel = BroadcastChannel(key) catch _ { return }
+  channel.on_message(_ => {})
 }
