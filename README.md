@@ -16,11 +16,26 @@ It's written in Stet, whose pages are experimental. This one has been tried only
 - **Call the figures** to build a round of up to twelve, and drag them into order. The page says at once how many rounds it takes to get home. **What does each figure do?** unfolds all nine descriptions, which are also the buttons' tooltips.
 - Give somebody **two left feet**. Each guest's button shows what that would do to the count.
 - **Everybody's route** charts the dance, with each figure's name over its column and each round's melody below. Pick a round to hear it, or a guest to follow them. A long dance has a pager above its rounds and another below.
+- **Find a way home** offers up to five single changes that bring the ring home in about as many rounds as you ask for.
 - **Try a dance** has five that are ready-made, and **Copy link** shares yours.
 - **Undo** brings back the dance before, with its figures, guests, left feet and tune.
-- **Your dance card** has six dares. They're stamped when a change of yours meets one, and not by a link or by Undo.
+- **Your dance card** has six dares. They're stamped when a change of yours meets one, and not by a link, by Undo or by taking an offer.
 
 A count or number of a round is written with its comma, as in "Round 1,470". Changing the figures, the guests or the left feet starts the dance again from its opening. A hidden tab waits. If the browser holds the sound, as in a phone call, the dance goes on in silence, and only one note waits for it.
+
+### A ring that never gets home
+
+- The forecast names the first round that ends just like an earlier one, in places and direction, and the rounds that repeat from then on.
+- The chart ends at that round, and marks each round of the loop.
+- The dancing goes on, and keeps counting. Past the chart's last round, the line under the floor names the round that's being repeated, and the chart follows along in that one. Picking a round in the chart sets the count back to it.
+
+### Finding a way home
+
+- The number of rounds starts at 8, and is a whole number from 1 to 9,999, with or without its comma. Spaces round it are ignored, and so are leading zeros when it has no comma. Anything else gets a message and no offers. It stays as the dance changes, and is no part of a link or of Undo, so a reload sets it back to 8.
+- An offer removes a figure, replaces one with another, or adds one anywhere. It leaves one to twelve figures, keeps the guests, left feet and tune, and gets home.
+- The count nearest to the number is best. Ties go to fewer rounds; then to removing, replacing and adding; then to the earlier position; then to the order of the figures' buttons. Changes that give the same figures are one offer, named for the first of them.
+- Asking changes nothing, and a dance that's playing keeps time. Taking an offer is one step of Undo.
+- The offers go, and a search that's under way shows nothing, when the figures, guests or left feet change, or the number is edited. A change of tune keeps them.
 
 ### Undo and its limits
 
@@ -38,12 +53,14 @@ A count or number of a round is written with its comma, as in "Round 1,470". Cha
 3. A homecoming is the first round that ends with all the places and the direction as they were at the start.
 4. Whatever replaced your dance in this tab, one Undo brings it back exactly, with or without a reload in between.
 5. The dance on the floor is always the one in the forecast and the address.
+6. A dance with figures has a homecoming or a loop, never both. The repeat that's announced is a true one, in places and direction, and no round repeats sooner.
+7. Taking an offer gives just the count that it promised, and no single change comes nearer to the number than the first offer.
 
 The brief left some things open, and the owner has settled them.
 
 - **What's reversed?** Just the one figure that begins with the left-footed guest at the head. So left-footed Ada reverses the very first figure, since she's at the head. It's danced backward, so that it would undo the called figure. A swap is its own reverse.
 - **What's "the direction"?** It's the spotlight's. Each reversed figure turns it round, and the melody is then read the other way from the head. So everybody can be in place and still not be home.
-- **Does every dance get home?** No. Left feet can trip the ring into a loop that misses the start, and the page then says so.
+- **Does every dance get home?** No. Left feet can trip the ring into a loop that misses the start, and the page then shows that loop.
 - **Is the opening melody always a homecoming?** Nearly. A ring in reverse order sings it too under a backward spotlight, and the page then gives both rounds.
 - **How many guests and figures?** An even number of guests, from eight to sixteen, so that everybody has a partner and somebody opposite. A round has twelve figures at most.
 - **Does a link show that it's whole?** No, links have no end mark, and every link that opens a dance goes on opening the same one. So one that's cut at the end of a word, such as `#8.hill.5.partners.cross`, opens as a shorter dance.
