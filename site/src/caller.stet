@@ -21,6 +21,7 @@ pub live sheet = @trail.sheet
 pub live can_undo = @trail.can_undo()
 pub live dance = @sheet.dance()
 pub live homecoming = @dance.homecoming()
+pub live lost_in = @dance.find_loop()
 
 pub fn call(figure: Figure) { change(it => it.call(figure)) }
 

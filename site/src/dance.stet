@@ -87,6 +87,56 @@ pub fn Dance.reprise(self) -> Int? {
   @first_round(:opening_melody)
 }
 
+// Round `last` ends just like round `earlier`, so the rounds from `earlier + 1` to `last` repeat
+// forever.
+pub data Loop { earlier: Int, last: Int } where 1 <= earlier < last
+
+// Returns the loop where the ring gets lost, or none if it gets home.
+pub fn Dance.find_loop(self) -> Loop? {
+  // A dance has a homecoming or a loop, and never both.
+  claim (result is none) == (@homecoming() is not none)
+
+  // The repeat is a true one, in places and direction, and no round repeats sooner.
+  claim if result is some(found) {
+    danced(self, found.last) == danced(self, found.earlier) and every later in 1..found.last {
+      every other in 0..later { danced(self, other) != danced(self, later) }
+    }
+  }
+
+  claim terminates
+
+  proof some_ring_repeats(self)
+  var round = 0, ring = Ring.opening(@size), rounds_by_ring = Map<Ring, Int>()
+  loop {
+    invariant ring == danced(self, round)
+    invariant every earlier in 1..=round { not danced(self, earlier).is_home() }
+    invariant every seen, earlier in rounds_by_ring {
+      0 <= earlier < round and seen == danced(self, earlier)
+    }
+
+    invariant every earlier in 0..round { rounds_by_ring.get(danced(self, earlier)) == earlier }
+    decreases repeat_round(self) - round
+
+    if rounds_by_ring.get(ring) is some(earlier) {
+      prove every later: Int { later < 1 or not danced(self, later).is_home() } by {
+        loop_misses_goal(self, :home, earlier, round, later)
+      }
+
+      return Loop { earlier, last: round }
+    }
+
+    rounds_by_ring[ring] = round
+    round += 1
+    ring = @after_round(ring)
+    if ring.is_home() {
+      prove danced(self, round).is_home()
+      return none
+    }
+  }
+}
+
+pub fn Loop.has(self, round: Int) -> Bool { @earlier < round <= @last }
+
 type Goal = home | opening_melody
 
 fn Goal.is_met(self, ring: Ring) -> Bool {

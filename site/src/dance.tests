@@ -21,6 +21,14 @@ test "left feet that bounce off the head can keep the ring from ever coming home
   expect Dance { size: 8, figures: [:along], left_footed: 4 }.homecoming() is none
 }
 
+test "a loop ends at the first round that repeats both the places and the direction" {
+  dance = Dance { size: 8, figures: [:along], left_footed: 4 }
+  expect dance.after_rounds(3).guests == dance.after_rounds(1).guests
+  expect dance.find_loop() == Loop { earlier: 1, last: 5 }
+  expect Dance { ..dance, left_footed: 3 }.find_loop() is none
+  expect Dance { ..dance, figures: [] }.find_loop() is none
+}
+
 test "left feet that never reach the head change nothing" {
   expect Dance { size: 8, figures: [:along], left_footed: 3 }.homecoming() == 4
 }
@@ -38,6 +46,7 @@ type FewFigures = List<Figure> where it.size <= 5
 fn expect_plain_answers(dance: Dance) {
   expect dance.homecoming() == plain.homecoming(dance)
   expect dance.reprise() == plain.reprise(dance)
+  expect dance.find_loop().map(it => (it.earlier, it.last)) == plain.repeat(dance)
 }
 
 test "the search agrees with a plain model" (size: RingSize, calls: FewFigures, guest: u8?) {

@@ -3,7 +3,7 @@
   display: flex;
   align-items: center;
   gap: 1rem;
-  min-height: 6rem;
+  min-height: 8rem;
   padding: 0.6rem 1.1rem;
   border-radius: 16px;
   background: linear-gradient(110deg, #ffd98a, #ffb48c);
@@ -19,13 +19,14 @@
 }
 
 .thousands { font-size: calc(0.85 * var(--size)); }
+.loop { font-weight: 600; }
 .reprise { font-style: italic; font-weight: 600; }
 
 @media (width < 34rem) {
-  .forecast { min-height: 7.5rem; }
+  .forecast { min-height: 9.25rem; }
   .count { --size: 2.6rem; }
 }
 
 @media (width < 24rem) {
-  .forecast { min-height: 9.75rem; }
+  .forecast { min-height: 12.25rem; }
 }

@@ -1,5 +1,6 @@
-// Says how many rounds the dance will take.
+// Says how many rounds the dance will take, or where the ring gets lost.
 import ./caller
+import ./dance { Loop }
 import ./guests
 
 pub view Forecast() {
@@ -27,6 +28,7 @@ view Answer(count: Str, title: Str, children: view()) {
   <strong class="count" class.thousands={count.has(',')} aria-hidden="true">{count}</strong>
   <div>
     <h2>{title}</h2>
+    if caller.lost_in is some(found) { <p class="loop">{describe(found)}</p> }
     if @reprise is some(round) and @reprise != caller.homecoming {
       <p class="reprise">
         "Listen for round {round.with_commas()}: the opening melody sneaks back, sung from the wrong places."
@@ -35,4 +37,15 @@ view Answer(count: Str, title: Str, children: view()) {
       <p>children()</p>
     }
   </div>
+}
+
+fn describe(found: Loop) -> Text {
+  (first, last) = ((found.earlier + 1).with_commas(), found.last.with_commas())
+  repeats = if first == last {
+    "round {last} alone repeats"
+  } else {
+    "rounds {first} to {last} repeat"
+  }
+
+  "Round {last} ends just like round {found.earlier.with_commas()}, so {repeats} forever."
 }

@@ -21,6 +21,29 @@ test "a ring that never gets home can still bring back the opening melody" {
   expect forecast(tab) == "This ring never gets home" and tab.has_text(css(".reprise"), "round 9:")
 }
 
+test "a ring that never gets home is told its first repeat, and the rounds of its loop" {
+  (link, words) = each(
+    ("8.midnight.4.along", "Round 5 ends just like round 1, so rounds 2 to 5 repeat forever."),
+    (
+      "8.hill.1.partners.chain.corners",
+      "Round 2 ends just like round 1, so round 2 alone repeats forever.",
+    ),
+    (
+      "10.hill.2.cross.mirror.along",
+      "Round 4 ends just like round 2, so rounds 3 to 4 repeat forever.",
+    ),
+    (
+      "16.hill.11.cast.star.mirror.cross.mirror.cast.cast.chain",
+      "Round 1,681 ends just like round 1, so rounds 2 to 1,681 repeat forever.",
+    ),
+  )
+  tab = open_tab("/#{link}")
+  expect tab.texts(css(".count")) == ["∞"] and tab.texts(css(".forecast .loop")) == [words]
+  expect tab.has_text(css(".forecast"), "Listen for round 3:") == link.starts_with("10.")
+  tab.click(css(".choice", showing: "Nobody"))
+  expect tab.count(css(".forecast .loop")) == 0
+}
+
 test "a figure's button stays under the pointer when its call brings an early reprise" {
   tab = open_tab("/#8.scale.7.cast.mirror.cast")
   tab.resize(1280, 800)

@@ -65,6 +65,14 @@ pub fn first_round(dance: Dance, is_wanted: fn(PlainRing) -> Bool) -> Int? {
 
 pub fn homecoming(dance: Dance) -> Int? { first_round(dance, ring => ring == opening(dance.size)) }
 
+// For a ring that never gets home, returns the first two rounds that end alike.
+pub fn repeat(dance: Dance) -> (Int, Int)? {
+  rings = rounds(dance)
+  last = rings.size - 1
+  earlier = rings.find(rings[last]) else panic("it's there")
+  if earlier == 0 { none } else { (earlier, last) }
+}
+
 pub fn reprise(dance: Dance) -> Int? {
   first_round(dance, ring => ring.melody() == opening(dance.size).guests)
 }
