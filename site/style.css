@@ -18,6 +18,7 @@
   --primary-text: #ffc95c;
   --lamplight: #ffe2a0;
   --left-feet: #ff8a7a;
+  --loop: #8fd3ff;
   --font-heading: "Iowan Old Style", "Palatino Linotype", Palatino, Georgia, serif;
   --radius: 10px;
 }

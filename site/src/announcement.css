@@ -9,6 +9,6 @@
 .stumble { color: var(--left-feet); }
 .detail { color: var(--muted-foreground); font-size: min(1em, 3.4cqw); }
 
-@container (width < 30rem) {
+@container (width < 36rem) {
   .detail { min-height: 2lh; }
 }

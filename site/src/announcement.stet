@@ -11,7 +11,7 @@ pub view Announcement() {
     <p class="headline" class.stumble={player.phrase.way() is :reversed}>
       {headline(player.phrase)}
     </p>
-    <p class="detail">{detail(player.phrase, caller.homecoming)}</p>
+    <p class="detail">{detail(player.phrase, caller.homecoming, caller.charted(player.phrase.round))}</p>
   </div>
 }
 
@@ -38,10 +38,11 @@ fn song_headline(song: Phrase) -> Str {
   "The tune, reshuffled"
 }
 
-fn detail(phrase: Phrase, homecoming: Int?) -> Text {
+fn detail(phrase: Phrase, homecoming: Int?, original: Int) -> Text {
   if phrase.round == 0 { return "Each guest sings as the spotlight reaches them." }
   ring = phrase.ring
   total = if homecoming is some(rounds) { " of {rounds.with_commas()}" } else { "" }
+  same = if original == phrase.round { "" } else { ", same as round {original.with_commas()}" }
   in_place = ring.guests.count(guest => ring.guests[guest] == guest)
-  "Round {phrase.round.with_commas()}{total} · {in_place} of {ring.size} in place · spotlight {ring.direction.name}"
+  "Round {phrase.round.with_commas()}{total}{same} · {in_place} of {ring.size} in place · spotlight {ring.direction.name}"
 }

@@ -62,6 +62,22 @@ test "no forecast or announcement moves the buttons below it, in any width of wi
   expect button_depths(tab) == depths
 }
 
+test "naming the round that's repeated doesn't move the buttons below it" {
+  set_time_limit(3m)
+  tab = open_tab(
+    "/#16.hill.15.cross.cross.partners.corners.cast.cross.partners.star.star.chain.cast"
+  )
+  tab.set_frame_rate(2)
+  tab.resize(each(340, 511, 615), 800)
+  depths = button_depths(tab)
+  tab.click(in_pager("above", "Page 89"))
+  tab.click(css(".round-chart:last-child"))
+  for _ in 0..6 {
+    tab.click("Step")
+    expect tab.has_text(css(".detail"), ", same as round 10 ") and button_depths(tab) == depths
+  }
+}
+
 test "Tab shows every tooltip on the page, however many figures are called" {
   set_time_limit(2m)
   tab = open_tab("/#8.hill.nobody" + ".cross".repeat(each(0, 1, 11, 12)))

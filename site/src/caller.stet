@@ -23,6 +23,9 @@ pub live dance = @sheet.dance()
 pub live homecoming = @dance.homecoming()
 pub live lost_in = @dance.find_loop()
 
+// The chart has just the first lap of a loop, which stands for the later ones.
+pub fn charted(round: Int) -> Int { @lost_in?.original(round) else round }
+
 pub fn call(figure: Figure) { change(it => it.call(figure)) }
 
 pub fn remove_call(id: Int) { change(it => it.remove_call(id)) }

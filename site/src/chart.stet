@@ -10,12 +10,18 @@ const rounds_on_page = 12
 // Pages are numbered from 1.
 fn page_of(round: Int) -> Int { round / rounds_on_page + 1 }
 
-// A dance that never gets home has no last round, and always has another page.
-live last_round: Int? = if caller.sheet.calls.is_empty() { 0 } else { caller.homecoming }
-live page_count = @last_round.map(page_of) else (@wanted_page + 1)
+live last_round = if caller.sheet.calls.is_empty() {
+  0
+} else if caller.lost_in is some(found) {
+  found.last
+} else {
+  caller.homecoming else panic("a dance that has no loop gets home")
+}
+
+live page_count = page_of(@last_round)
 
 var browsed_page: Int? = none
-live danced_page = page_of(player.latest_round)
+live danced_page = page_of(caller.charted(player.latest_round))
 live wanted_page = @browsed_page else @danced_page
 live shown_page = min(@wanted_page, @page_count)
 
@@ -37,7 +43,7 @@ pub view Chart() {
     <Pager label="Pages, above the rounds"/>
     <div class="rounds" style.--figures={caller.sheet.calls.size}>
       for round in (@shown_page - 1) * rounds_on_page..@shown_page * rounds_on_page
-          if round <= (@last_round else round) {
+          if round <= @last_round {
         <RoundChart round={round}/>
       }
     </div>

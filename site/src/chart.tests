@@ -58,11 +58,69 @@ test "a long dance turns its pages as it goes, and its homecoming can be jumped 
   expect first_shown(tab) == "Opening" and tab.count(css(".round-chart")) == 1
 }
 
-test "a dance that never gets home has no last page" {
-  tab = open_tab("/")
-  tab.click(css(".choice", showing: "Bo"))
-  for _ in 0..3 { tab.click(in_pager("below", "Next page")) }
-  expect first_shown(tab) == "Round 36" and tab.count(css(".round-chart .home")) == 0
+fn current(tab: BrowserTab) -> Text { tab.name_of(css(".round-chart[aria-current]")) }
+
+test "a lost ring's chart ends at its first repeat, and marks each round of the loop" {
+  (link, first, last) = each(
+    ("8.midnight.4.along", 2, 5),
+    ("8.hill.1.partners.chain.corners", 2, 2),
+    ("10.hill.2.cross.mirror.along", 3, 4),
+  )
+  tab = open_tab("/#{link}")
+  expect tab.count(css(".round-chart")) == last + 1 and tab.count(css("nav")) == 0
+  expect tab.count(css(".round-chart .home")) == 0
+  for round in 0..=last {
+    expect tab.count(in_round(round, ".loop")) == if round >= first { 1 } else { 0 }
+  }
+
+  tab.click(css(".choice", showing: "Nobody"))
+  expect tab.count(css(".round-chart .loop")) == 0
+}
+
+test "a lost ring dances on past the chart, which follows in the round that's repeated" {
+  tab = open_tab("/#8.midnight.4.along")
+  tab.set_frame_rate(10)
+  tab.click("Round 5, in the loop")
+  expect detail(tab).starts_with("Round 5 · ")
+  for (round, original) in [(6, 2), (7, 3), (8, 4), (9, 5), (10, 2)] {
+    // Each round has a figure and a song.
+    for _ in 0..2 {
+      tab.click("Step")
+      wait(300ms)
+      expect detail(tab).starts_with("Round {round}, same as round {original} · ")
+      expect current(tab) == "Round {original}, in the loop"
+      expect tab.count(css(".playhead")) == 1 and tab.count(in_round(original, ".playhead")) == 1
+    }
+
+    expect tab.count(in_round(original, ".sounding")) == 1
+    expect detail(tab).ends_with("spotlight counterclockwise") == (round is 7 | 8)
+  }
+
+  expect tab.count(css(".round-chart")) == 6
+}
+
+test "a long loop has a last page, and the chart turns back when the dance goes past it" {
+  tab = open_tab("/#16.hill.11.cast.star.mirror.cross.mirror.cast.cast.chain")
+  tab.click(in_pager("above", "Page 141"))
+  expect tab.is_disabled(in_pager("above", "Next page"))
+  expect first_shown(tab) == "Round 1,680, in the loop" and tab.count(css(".round-chart")) == 2
+  tab.click("Round 1,681, in the loop")
+  tab.click("Step")
+  wait(100ms)
+  expect detail(tab).starts_with("Round 1,682, same as round 2 · ")
+  expect first_shown(tab) == "Opening" and current(tab) == "Round 2, in the loop"
+}
+
+test "a round's marks keep within its own width" {
+  set_time_limit(2m)
+  tab = open_tab("/#8.midnight.4.along")
+  for width in [340, 390, 560, 1000, 1280] {
+    tab.resize(width, 800)
+    round = tab.bounding_box(css("[data-round='3']"))
+    marks = tab.bounding_boxes(in_round(3, ".title span"))
+    expect marks.size == 2 and not tab.overflows_horizontally(css("html, .title"))
+    expect marks.all(mark => round.x <= mark.x and mark.x + mark.width <= round.x + round.width)
+  }
 }
 
 test "the playhead and the floor's tracks show the figure that's about to be danced" {

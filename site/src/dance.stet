@@ -137,6 +137,29 @@ pub fn Dance.find_loop(self) -> Loop? {
 
 pub fn Loop.has(self, round: Int) -> Bool { @earlier < round <= @last }
 
+// Returns the round of the loop that a later one repeats. Any other round is its own original.
+pub fn Loop.original(self, round: Int) -> Int {
+  claim if round <= @last { result == round } else { @earlier < result <= @last }
+
+  if round <= @last { return round }
+  @earlier + 1 + (round - @earlier - 1) % (@last - @earlier)
+}
+
+// However long a lost ring dances, each round is just like its original, figure by figure.
+pub proof fn rounds_match_their_originals(dance: Dance, found: Loop, round: Int, step: Int) {
+  require dance.find_loop() == found
+  claim danced(dance, round) == danced(dance, found.original(round))
+  claim ring_at(dance, round, step) == ring_at(dance, found.original(round), step)
+  decreases max(round, 0)
+
+  if round > found.last {
+    lap_before = round - (found.last - found.earlier)
+    prove found.original(lap_before) == found.original(round)
+    repeats(dance, found.earlier, found.last, round - 1 - found.last)
+    rounds_match_their_originals(dance, found, lap_before, step)
+  }
+}
+
 type Goal = home | opening_melody
 
 fn Goal.is_met(self, ring: Ring) -> Bool {

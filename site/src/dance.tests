@@ -29,6 +29,12 @@ test "a loop ends at the first round that repeats both the places and the direct
   expect Dance { ..dance, figures: [] }.find_loop() is none
 }
 
+test "a round past the loop's end goes back to the one that it repeats" {
+  expect [0, 1, 5, 6, 7, 9, 10].map(round => Loop { earlier: 1, last: 5 }.original(round))
+    == [0, 1, 5, 2, 3, 5, 2]
+  expect Loop { earlier: 1, last: 2 }.original(1_000_000) == 2
+}
+
 test "left feet that never reach the head change nothing" {
   expect Dance { size: 8, figures: [:along], left_footed: 3 }.homecoming() == 4
 }

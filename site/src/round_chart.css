@@ -10,10 +10,22 @@
 .round-chart:hover, .round-chart[aria-current] { background: rgb(255 255 255 / 0.06); }
 .round-chart > svg { display: block; width: 100%; overflow: visible; }
 
-.title { display: flex; justify-content: center; gap: 0.5rem; padding: 0.45rem 0; font-weight: 600; }
+.title {
+  display: flex;
+  flex-wrap: wrap;
+  justify-content: center;
+  gap: 0 0.5rem;
+  padding: 0.45rem 0;
+  font-weight: 600;
+}
+
 .title span { display: flex; align-items: center; gap: 0.2rem; font-size: 0.8rem; }
 .backward { color: var(--left-feet); }
 .home { color: var(--primary); }
+.loop { flex-basis: 100%; justify-content: center; color: var(--loop); }
+
+/* The rounds of a loop join up under one bar. */
+.in-loop .title { box-shadow: inset 0 3px var(--loop); }
 
 .column-names {
   display: grid;

@@ -11,18 +11,22 @@ import ./tunes
 const row_height = 20
 const staff_height = 56
 
+live round_in_play = caller.charted(player.phrase.round)
+
 pub view RoundChart(round: Int) {
   live trace = routes.trace_round(caller.dance, round)
   live title = if round == 0 { "Opening" } else { "Round {round.with_commas()}" }
   live is_homecoming = caller.homecoming == round
+  live is_in_loop = caller.lost_in is some(found) and found.has(round)
   live notes = @trace.ending.melody().map(guest => tunes.note_name(caller.sheet.pitch(guest)))
 
   <button
     class="plain round-chart"
+    class.in-loop={@is_in_loop}
     data-round={round}
-    aria-label={if @is_homecoming { "{@title}, home" } else { @title }}
+    aria-label={if @is_homecoming { "{@title}, home" } else if @is_in_loop { "{@title}, in the loop" } else { @title }}
     aria-description={@notes.join(" ")}
-    aria-current={if player.latest_round == round { "step" }}
+    aria-current={if caller.charted(player.latest_round) == round { "step" }}
     on.click={player.hear_round(round)}
   >
     <span class="title">
@@ -31,6 +35,7 @@ pub view RoundChart(round: Int) {
         <span class="backward"><Icon name={icons.rotate_ccw}/>"backward"</span>
       }
       if @is_homecoming { <span class="home"><Icon name={icons.house}/>"home"</span> }
+      if @is_in_loop { <span class="loop"><Icon name={icons.repeat}/>"loop"</span> }
     </span>
     <ColumnNames trace={@trace}/>
     <Braid trace={@trace}/>
@@ -82,7 +87,7 @@ view Braid(trace: Trace) {
         is_named={trace.round == 0}
       />
     }
-    if player.phrase.round == trace.round and not (player.is_at_start or player.is_over) {
+    if @round_in_play == trace.round and not (player.is_at_start or player.is_over) {
       <rect
         class="playhead"
         x="{(F64(min(player.phrase.step, trace.rings.size)) + player.progress) * @phrase_width}%"
@@ -119,7 +124,7 @@ view Melody(trace: Trace) {
       <rect
         class="tone"
         class.faded={following.is_faded(guest)}
-        class.sounding={player.singer == guest and player.phrase.round == trace.round}
+        class.sounding={player.singer == guest and @round_in_play == trace.round}
         x="{10.0 + 80.0 * F64(beat) / F64(@size)}%"
         y={staff_height - caller.sheet.tune.degree(@size, guest) * staff_height / @size}
         width="{74.0 / F64(@size)}%"
