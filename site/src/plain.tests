@@ -76,3 +76,39 @@ pub fn repeat(dance: Dance) -> (Int, Int)? {
 pub fn reprise(dance: Dance) -> Int? {
   first_round(dance, ring => ring.melody() == opening(dance.size).guests)
 }
+
+const buttons: List<Figure> = [:partners, :cross, :along, :corners, :chain, :mirror, :star, :ends, :cast]
+
+// Returns the name and the figures of each single change, in the order that settles a tie.
+fn changes(called: [Figure]) -> List<(Text, List<Figure>)> {
+  var found = List<(Text, List<Figure>)>()
+  for at in 1..=called.size { found.push(("Remove figure {at}", called[..at - 1] + called[at..])) }
+  for at in 1..=called.size {
+    for figure in buttons {
+      found.push(("Replace figure {at} with {figure.title}", called[..at - 1] + [figure] + called[at..]))
+    }
+  }
+
+  for at in 1..=called.size + 1 {
+    for figure in buttons {
+      found.push(("Add {figure.title} as figure {at}", called[..at - 1] + [figure] + called[at - 1..]))
+    }
+  }
+
+  found
+}
+
+// Returns the name, the dance and the count of each offer.
+pub fn offers(dance: Dance, wanted: Int) -> List<(Text, Dance, Int)> {
+  var seen = Set.of([dance.figures]), found = List<(Text, Dance, Int)>()
+  for (name, figures) in changes(dance.figures) {
+    if seen.has(figures) or not (1 <= figures.size <= 12) { continue }
+    seen.add(figures)
+    changed = Dance { ..dance, figures }
+    if homecoming(changed) is some(count) { found.push((name, changed, count)) }
+  }
+
+  found.sort_by(((_, _, count)) => ((count - wanted).abs(), count))
+  found.truncate(5)
+  found
+}
