@@ -10,6 +10,7 @@ import ./guest_editor { GuestEditor }
 import ./synth { Speaker, Synth }
 import ./toolbar { Toolbar }
 import ./transport { Transport }
+import ./way_home { WayHome }
 
 with Speaker = Synth {}
 
@@ -34,6 +35,7 @@ view Page() {
       <CallEditor/>
       <GuestEditor/>
     </div>
+    <WayHome/>
     <Chart/>
     <DanceCard/>
     <Tooltips/>

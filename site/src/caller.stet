@@ -6,12 +6,14 @@ import widgets/toasts
 import ./dance_card
 import ./figures { Figure, RingSize }
 import ./link
+import ./offers { Offer }
 import ./player
 import ./repertoire
 import ./sheet { Sheet }
 import ./tab_storage
 import ./trail { Trail }
 import ./tunes { Tune }
+import ./way_home
 
 // Until the first link is opened, this only stands in, and isn't a dance for Undo to bring back.
 var trail = Trail(repertoire.first_steps)
@@ -42,12 +44,24 @@ pub fn set_tune(tune: Tune) { change(it => it.tune = tune) }
 
 pub fn open(other: Sheet) { change(it => it = other) }
 
+pub fn take_offer(offer: Offer) {
+  // The caller didn't find this dance themselves.
+  claim dance_card.stamp never called
+
+  show(offer.taken(@sheet))
+}
+
 pub fn undo_change() { publish(@trail.undone()) }
 
 fn change(make_change: fn(edit Sheet)) {
-  var changed = copy @sheet, next = copy @trail
+  var changed = copy @sheet
   make_change(edit changed)
   if changed.dance() != @dance { dance_card.stamp(changed.dance()) }
+  show(changed)
+}
+
+fn show(changed: Sheet) {
+  var next = copy @trail
   next.show(changed)
   publish(next)
 }
@@ -62,10 +76,16 @@ fn publish(next: Trail) {
 fn adopt(next: Trail) {
   claim if next.sheet.dance() != (old @trail).sheet.dance() { player.rewind called }
 
+  // Offers last just as long as the dance that they were made for.
+  claim (way_home.withdraw_offers called) == (next.sheet.dance() != (old @trail).sheet.dance())
+
   is_new_dance = next.sheet.dance() != @dance
   @trail = next
   tab_storage.save(next)
-  if is_new_dance { player.rewind() }
+  if is_new_dance {
+    player.rewind()
+    way_home.withdraw_offers()
+  }
 }
 
 fn open_link() {

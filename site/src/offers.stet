@@ -8,6 +8,14 @@ const max_offers = 5
 // This is how many rounds the caller would like the dance to take.
 pub type Wanted = Int where 1 <= it <= 9_999
 
+// A comma may be left out, but one in the wrong place could be a decimal mark or a slip.
+pub fn read_wanted(typed: Str) -> Wanted? {
+  text = typed.trim()
+  number = try text.replace(",", "").parse_digits(10)
+  if text.has(',') and text != number.with_commas() { return none }
+  Wanted.of(number)
+}
+
 // Positions are counted from 0, and an added figure's is the one that it ends up in.
 pub type Change = remove(at: Int) | replace(at: Int, figure: Figure) | add(at: Int, figure: Figure)
 

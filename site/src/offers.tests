@@ -38,3 +38,17 @@ test "a round is never left empty or given a thirteenth figure, even to get home
   full = Dance { size: 8, figures: [Figure.cross] + List.filled(9, Figure.star) + [:ends, :ends] }
   expect best_offers(full, 1).all(offer => offer.change is not :add(_, _))
 }
+
+test "the number is a whole one from 1 to 9,999, with or without its comma" {
+  for number in 1..=9_999 {
+    expect read_wanted("{number}") == number and read_wanted(number.with_commas()) == number
+  }
+
+  expect read_wanted(" 12 ") == 12 and read_wanted("007") == 7
+  for text in [
+    "", " ", "0", "10000", "10,000", "2.5", "8.0", "eight", "-3", "+3", "1e3", "0x10", "1_000",
+    "1 000", ",", "2,5", "10,00", ",100", "100,", "0,008", "1,,000", "99999999999999999999999",
+  ] {
+    expect read_wanted(text) is none
+  }
+}

@@ -1,0 +1,103 @@
+import test_tabs { BrowserTab, css, open_tab, wait }
+import ./helpers { SilentSpeaker, detail, forecast, headline, open_phone }
+import ./synth { Speaker }
+
+with test_tabs, Speaker = SilentSpeaker {}
+
+const field = "Rounds wanted"
+const lost_dance = "/#8.hill.5.partners.cross.along.mirror"
+
+fn offered(tab: BrowserTab) -> List<Text> { tab.texts(css(".offer")) }
+fn status(tab: BrowserTab) -> Text { tab.texts(css("#way-home-status")).join("") }
+fn offer(place: Int) -> Text { css("li:nth-child({place}) > .offer") }
+
+fn ask_for(tab: BrowserTab, number: Str) {
+  tab.type(field, number)
+  tab.click("Ask for offers")
+  wait(100ms)
+}
+
+test "an offer gives the count that it promised, as one step of Undo" {
+  tab = open_tab(lost_dance)
+  expect forecast(tab) == "This ring never gets home" and tab.value(field) == "8"
+  tab.click("Round 1")
+  tab.click("Ask for offers")
+  wait(100ms)
+  expected: List<Text> = [
+    "Replace figure 3 with Swap corners 8 rounds",
+    "Replace figure 3 with Head to foot 8 rounds",
+    "Replace figure 4 with Cast off 8 rounds",
+    "Remove figure 3 4 rounds",
+    "Remove figure 4 4 rounds",
+  ]
+
+  expect offered(tab) == expected and tab.is_disabled("Undo") and tab.address() == lost_dance
+  tab.type("Tune", "Do re mi")
+  expect offered(tab) == expected and detail(tab).starts_with("Round 1 ")
+  tab.click(offer(3))
+  expect tab.address() == "/#8.scale.5.partners.cross.along.cast"
+  expect forecast(tab) == "Home after 8 rounds" and headline(tab) == "The opening melody"
+  expect offered(tab).is_empty() and status(tab) == ""
+  tab.reload()
+  tab.click("Undo")
+  expect tab.address() == "/#8.scale.5.partners.cross.along.mirror"
+}
+
+test "an offer stamps no dare, though the same change of one's own does" {
+  tab = open_tab("/#8.hill.nobody.cross")
+  ask_for(tab, "7")
+  expect offered(tab) == [
+    "Add Cast off as figure 1 7 rounds",
+    "Add Cast off as figure 2 7 rounds",
+    "Add Star of three as figure 1 6 rounds",
+    "Add Star of three as figure 2 6 rounds",
+    "Replace figure 1 with Cast off 5 rounds",
+  ]
+
+  tab.click(offer(2))
+  expect forecast(tab) == "Home after 7 rounds" and tab.is_visible("0 of 6 dares met")
+  tab.click("Undo")
+  tab.click("Call Cast off")
+  expect tab.texts(css(".stamped strong")) == ["Lucky seven"]
+}
+
+test "changes that give the same figures are one offer, and an empty round can only be added to" {
+  tab = open_tab("/#8.hill.nobody.star.star")
+  ask_for(tab, "3")
+  expect offered(tab) == [
+    "Remove figure 1 3 rounds",
+    "Replace figure 1 with Head to foot 4 rounds",
+    "Replace figure 2 with Head to foot 4 rounds",
+    "Add Head to foot as figure 1 4 rounds",
+    "Add Cast off as figure 1 4 rounds",
+  ]
+
+  tab.click("Clear")
+  expect offered(tab).is_empty()
+  tab.click("Ask for offers")
+  wait(100ms)
+  expect offered(tab) == [
+    "Add Star of three as figure 1 3 rounds",
+    "Add Swap partners as figure 1 2 rounds",
+    "Add Cross the circle as figure 1 2 rounds",
+    "Add Swap corners as figure 1 2 rounds",
+    "Add Mirror as figure 1 2 rounds",
+  ]
+}
+
+test "a ring that no change gets home is told so, and a bad number gets a message" {
+  tab = open_tab(
+    "/#10.hill.6.mirror.cast.chain.along.along.partners.cast.along.star.partners.cast.corners"
+  )
+  expect tab.has_text(css(".forecast"), "rounds 2 to 61 repeat")
+  ask_for(tab, "8")
+  expect status(tab) == "No single change gets this ring home." and offered(tab).is_empty()
+  for address in [tab.address(), lost_dance] {
+    tab.visit(address)
+    for number in ["0", "10,000", "2.5", "eight", ""] {
+      ask_for(tab, number)
+      expect status(tab) == "Give a whole number of rounds, from 1 to 9,999."
+      expect offered(tab).is_empty() and tab.attribute(field, "aria-invalid") == "true"
+    }
+  }
+}
