@@ -101,3 +101,121 @@ test "a ring that no change gets home is told so, and a bad number gets a messag
     }
   }
 }
+
+type Edit = call | remove | reorder | clear | left_feet | guests | ready_made | link | undo | number
+
+fn make(edit_made: Edit, tab: BrowserTab) {
+  match edit_made {
+    :call => tab.click("Call Star of three")
+    :remove => tab.click("Remove Mirror")
+    :reorder => {
+      tab.press_in("Move Mirror", "space")
+      for key in ["left", "space"] { tab.press(key) }
+    }
+    :clear => tab.click("Clear")
+    :left_feet => tab.click(css(".choice", showing: "Ada"))
+    :guests => tab.type("Guests", "12")
+    :ready_made => {
+      tab.click("Try a dance")
+      tab.click("First Steps")
+    }
+    :link => tab.visit("/#8.hill.nobody.star")
+    :undo => tab.click("Undo")
+    :number => tab.type(field, "13")
+  }
+}
+
+test "any change to the dance or the number takes the offers away, and stops a search" {
+  set_time_limit(2m)
+  (edit_made, is_answered) = (each(Edit.all), each(true, false))
+  tab = open_tab("/#8.hill.5.partners.cross.along")
+  tab.click("Call Mirror")
+  tab.type(field, "12")
+  tab.click("Ask for offers")
+  expect status(tab) == "Trying every single change…"
+  if is_answered { wait(100ms) }
+  expect offered(tab).size == if is_answered { 5 } else { 0 }
+  make(edit_made, tab)
+  expect offered(tab).is_empty() and status(tab) == ""
+  expect tab.value(field) == if edit_made is :number { "13" } else { "12" }
+
+  // Nor do they come back with the dance and the number that they were for.
+  tab.visit(lost_dance)
+  tab.type(field, "12")
+  wait(6s)
+  expect offered(tab).is_empty() and status(tab) == ""
+}
+
+test "a new tune keeps the offers and the search, whether it's picked, linked to or undone" {
+  tab = open_tab(lost_dance)
+  tab.click("Ask for offers")
+  tab.type("Tune", "Do re mi")
+  wait(100ms)
+  before = offered(tab)
+  tab.visit("/#8.bells.5.partners.cross.along.mirror")
+  tab.click("Undo")
+  expect before.size == 5 and offered(tab) == before
+}
+
+test "only the latest of several quick questions is answered" {
+  tab = open_tab("/#8.hill.nobody.cross")
+  tab.click("Ask for offers")
+  tab.click("Ask for offers")
+  tab.click("Clear")
+  tab.type(field, "3")
+  tab.click("Ask for offers")
+  wait(6s)
+  expect offered(tab).first() == "Add Star of three as figure 1 3 rounds"
+}
+
+test "the keyboard can ask and take an offer, and keeps its place" {
+  tab = open_tab("/#8.hill.nobody.cross")
+  tab.type(field, "7")
+  tab.press("enter")
+  wait(100ms)
+  for key in ["tab", "tab", "tab", "enter"] { tab.press(key) }
+  expect tab.address() == "/#8.hill.nobody.cross.cast"
+  tab.press("tab")
+  expect tab.is_focused(field)
+}
+
+test "a finger can ask about a long dance while it plays, and the offers fit a small phone" {
+  set_time_limit(2m)
+  tab = open_phone(
+    "/#16.hill.8.cast.mirror.partners.corners.partners.mirror.cross.along.ends.partners.along.ends"
+  )
+  tab.resize(340, 700)
+  tab.set_frame_rate(10)
+  tab.tap("Dance")
+  tab.type(field, "1,000")
+  tab.tap("Ask for offers")
+  wait(4500ms)
+  expect tab.is_visible("Pause") and headline(tab) == "Cast off!"
+  expect offered(tab) == [
+    "Remove figure 8 280 rounds",
+    "Remove figure 4 240 rounds",
+    "Replace figure 2 with Cast off 180 rounds",
+    "Replace figure 3 with Cross the circle 132 rounds",
+    "Replace figure 8 with Swap partners 126 rounds",
+  ]
+
+  expect not tab.overflows_horizontally(css("html, .offer, .offer span"))
+  expect tab.bounding_boxes(css(".offer")).all(it => it.x >= 0.0 and it.x + it.width <= 340.0)
+  tab.tap("Ask for offers")
+  tab.tap(css(".choice", showing: "Ada"))
+  expect offered(tab).is_empty()
+  wait(6s)
+  expect offered(tab).is_empty()
+}
+
+test "a finger can take an offer, whose count has its comma" {
+  tab = open_phone(
+    "/#16.hill.8.cast.mirror.partners.corners.partners.mirror.cross.along.ends.partners.along"
+  )
+  tab.type(field, "1470")
+  tab.tap("Ask for offers")
+  wait(100ms)
+  expect offered(tab)[0].ends_with(" 1,470 rounds")
+  tab.tap(offer(1))
+  expect forecast(tab) == "Home after 1,470 rounds"
+}
