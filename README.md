@@ -34,7 +34,7 @@ A count or number of a round is written with its comma, as in "Round 1,470". Cha
 - The number of rounds starts at 8, and is a whole number from 1 to 9,999, with or without its comma. Spaces round it are ignored, and so are leading zeros when it has no comma. Anything else gets a message and no offers. It stays as the dance changes, and is no part of a link or of Undo, so a reload sets it back to 8.
 - An offer removes a figure, replaces one with another, or adds one anywhere. It leaves one to twelve figures, keeps the guests, left feet and tune, and gets home.
 - The count nearest to the number is best. Ties go to fewer rounds; then to removing, replacing and adding; then to the earlier position; then to the order of the figures' buttons. Changes that give the same figures are one offer, named for the first of them.
-- Asking changes nothing, and a dance that's playing keeps time. Taking an offer is one step of Undo.
+- Asking changes nothing, and a dance that's playing keeps time, since the search runs in a worker. If the worker can't be loaded, as when the network has gone, the page searches by itself, and may pause for a moment. Taking an offer is one step of Undo.
 - The offers go, and a search that's under way shows nothing, when the figures, guests or left feet change, or the number is edited. A change of tune keeps them.
 
 ### Undo and its limits

@@ -5,7 +5,7 @@ import ./caller
 import ./dance { Dance }
 import ./offers { Offer }
 
-type Answer = unasked | bad_number | searching | no_worker | found(Dance, List<Offer>)
+type Answer = unasked | bad_number | searching | found(Dance, List<Offer>)
 
 var typed = "8"
 var answer = Answer.unasked
@@ -25,7 +25,9 @@ action ask() {
   dance = caller.dance
   @answer = :searching
   found = await worker.run(() => offers.best_offers(dance, wanted))
-  @answer = if found is some(best) { :found(dance, best) } else { :no_worker }
+
+  // A worker can't be loaded without a network, and a short pause is better than no answer.
+  @answer = :found(dance, found else offers.best_offers(dance, wanted))
 }
 
 pub fn withdraw_offers() {
@@ -53,7 +55,7 @@ pub view WayHome() {
         />
       </label>
       <button><Icon name={icons.house}/>"Ask for offers"</button>
-      <p id="way-home-status" role="status" class.trouble={@answer is :bad_number | :no_worker}>
+      <p id="way-home-status" role="status" class.trouble={@answer is :bad_number}>
         {message(@answer)}
       </p>
     </form>
@@ -78,7 +80,6 @@ fn message(answer: Answer) -> Str {
     :unasked => ""
     :bad_number => "Give a whole number of rounds, from 1 to 9,999."
     :searching => "Trying every single change…"
-    :no_worker => "The search couldn't be loaded. Check your connection, and ask again."
     :found(_, []) => "No single change gets this ring home."
     :found(_, _) => "Press an offer to make its change."
   }

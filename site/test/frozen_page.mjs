@@ -2,59 +2,15 @@
 // Checks Undo across visits to another site, in the built page. A browser freezes the page that's
 // left and wakes it at Back, with what it knew then. A page test can't do this.
 import assert from "node:assert/strict"
-import { spawn } from "node:child_process"
-import { once } from "node:events"
-import { existsSync, mkdtempSync, readFileSync, rmSync } from "node:fs"
-import { createServer } from "node:http"
-import { tmpdir } from "node:os"
-import { extname, join } from "node:path"
 import { setTimeout as sleep } from "node:timers/promises"
-
-const types = { ".html": "text/html", ".js": "text/javascript", ".css": "text/css" }
-const server = createServer((request, response) => {
-  const file = join(process.env.SITE, request.url === "/" ? "index.html" : request.url)
-  response.setHeader("content-type", types[extname(file)] ?? "text/html")
-  response.end(existsSync(file) ? readFileSync(file) : "<h2>Another site</h2>")
-})
-await once(server.listen(0, "127.0.0.1"), "listening")
-const page = `http://127.0.0.1:${server.address().port}/`
-const otherSite = `http://localhost:${server.address().port}/elsewhere`
-
-const profile = mkdtempSync(join(tmpdir(), "circle-dance-"))
-const flags = ["--headless", "--disable-background-networking", `--user-data-dir=${profile}`]
-
-// Chromium can't have its own sandbox as root.
-if (process.getuid() === 0) flags.push("--no-sandbox")
-const chromium = spawn(process.env.CHROME_PATH ?? "chromium", [...flags, "--remote-debugging-pipe"], {
-  stdio: ["ignore", "ignore", "pipe", "pipe", "pipe"],
-})
-chromium.stderr.resume()
-const closed = once(chromium, "close")
-
-// Each message of the DevTools protocol ends with a zero byte.
-let [unread, lastId] = ["", 0]
-chromium.stdio[4].setEncoding("utf8").on("data", text => {
-  const messages = (unread + text).split("\0")
-  unread = messages.pop()
-  for (const message of messages.map(JSON.parse)) chromium.emit(`reply ${message.id}`, message)
-})
-
-async function send(method, params, sessionId) {
-  const id = ++lastId
-  chromium.stdio[3].write(`${JSON.stringify({ id, method, params, sessionId })}\0`)
-  const [reply] = await once(chromium, `reply ${id}`, { signal: AbortSignal.timeout(60_000) })
-  return reply.result
-}
+import { close, openBlankTab, otherSite, page } from "./browser/chromium.mjs"
 
 // The address and the first heading, which on the page is the forecast's.
 const showing = `location.href + " " + document.querySelector("h2")?.textContent`
 const undo = `[...document.querySelectorAll("button")].find(it => it.textContent === "Undo")`
 
 async function openTab() {
-  const { targetId } = await send("Target.createTarget", { url: "about:blank" })
-  const { sessionId } = await send("Target.attachToTarget", { targetId, flatten: true })
-  const run = async expression =>
-    (await send("Runtime.evaluate", { expression, userGesture: true }, sessionId))?.result.value
+  const run = await openBlankTab()
 
   async function step(expression, expected) {
     await run(expression)
@@ -112,8 +68,5 @@ try {
   assert.ok(await tab.run("window.isFirstLoad"), "the page was woken, and not loaded again")
   await checkSteps(tab, [third, second, first])
 } finally {
-  chromium.kill()
-  await closed
-  rmSync(profile, { recursive: true, force: true, maxRetries: 10 })
-  server.close()
+  await close()
 }

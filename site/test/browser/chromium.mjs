@@ -1,0 +1,61 @@
+// Serves the built page, and starts a Chromium for a script to drive.
+import { spawn } from "node:child_process"
+import { once } from "node:events"
+import { existsSync, mkdtempSync, readFileSync, rmSync } from "node:fs"
+import { createServer } from "node:http"
+import { tmpdir } from "node:os"
+import { extname, join } from "node:path"
+
+const types = { ".html": "text/html", ".js": "text/javascript", ".css": "text/css" }
+export const network = { isDown: false }
+const server = createServer((request, response) => {
+  if (network.isDown) return response.destroy()
+  const file = join(process.env.SITE, request.url === "/" ? "index.html" : request.url)
+  response.setHeader("content-type", types[extname(file)] ?? "text/html")
+  response.end(existsSync(file) ? readFileSync(file) : "<h2>Another site</h2>")
+})
+await once(server.listen(0, "127.0.0.1"), "listening")
+export const page = `http://127.0.0.1:${server.address().port}/`
+export const otherSite = `http://localhost:${server.address().port}/elsewhere`
+
+const profile = mkdtempSync(join(tmpdir(), "circle-dance-"))
+const flags = ["--headless", "--disable-background-networking", `--user-data-dir=${profile}`]
+
+// Chromium can't have its own sandbox as root.
+if (process.getuid() === 0) flags.push("--no-sandbox")
+const chromium = spawn(process.env.CHROME_PATH ?? "chromium", [...flags, "--remote-debugging-pipe"], {
+  stdio: ["ignore", "ignore", "pipe", "pipe", "pipe"],
+})
+chromium.stderr.resume()
+const closed = once(chromium, "close")
+
+// Each message of the DevTools protocol ends with a zero byte.
+let [unread, lastId] = ["", 0]
+chromium.stdio[4].setEncoding("utf8").on("data", text => {
+  const messages = (unread + text).split("\0")
+  unread = messages.pop()
+  for (const message of messages.map(JSON.parse)) chromium.emit(`reply ${message.id}`, message)
+})
+
+async function send(method, params, sessionId) {
+  const id = ++lastId
+  chromium.stdio[3].write(`${JSON.stringify({ id, method, params, sessionId })}\0`)
+  const [reply] = await once(chromium, `reply ${id}`, { signal: AbortSignal.timeout(60_000) })
+  return reply.result
+}
+
+// Returns a function that runs an expression in the new tab.
+export async function openBlankTab() {
+  const { targetId } = await send("Target.createTarget", { url: "about:blank" })
+  const { sessionId } = await send("Target.attachToTarget", { targetId, flatten: true })
+  const options = { userGesture: true, awaitPromise: true, returnByValue: true }
+  return async expression =>
+    (await send("Runtime.evaluate", { expression, ...options }, sessionId))?.result.value
+}
+
+export async function close() {
+  chromium.kill()
+  await closed
+  rmSync(profile, { recursive: true, force: true, maxRetries: 10 })
+  server.close()
+}
