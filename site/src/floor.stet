@@ -16,7 +16,11 @@ live curves = curves_in(player.phrase)
 // Returns the curve that each guest follows.
 fn curves_in(phrase: Phrase) -> List<geometry.Curve> {
   size = phrase.ring.size
-  List.filled_by(size, guest => geometry.curve(phrase.journey(guest), size, phrase.way()))
+  List.filled_by(size, guest => if phrase.part is :figure(:mirror, way) {
+    geometry.mirror_curve(phrase.journey(guest), size, way)
+  } else {
+    geometry.curve(phrase.journey(guest), size, phrase.way())
+  })
 }
 
 pub view Floor() {
@@ -55,7 +59,7 @@ view Guest(guest: Int, curve: geometry.Curve) {
     role="presentation"
     class.faded={following.is_faded(guest)}
     on.click={following.toggle(guest)}
-    transform="translate({curve.at(geometry.eased(player.progress)).svg()})"
+    transform="translate({curve.position(player.progress).svg()})"
   >
     <g transform="scale({geometry.stature(@size)}) rotate({@lean.to_fixed(1)})">
       <Dancer

@@ -69,3 +69,22 @@ test "in every size of ring, the beam and the song go round the guests where the
   voices = heard().filter(sound => sound.instrument is :guest(_))
   expect voices.map(sound => sound.pitch) == ring.melody().map(guest => scale[guest])
 }
+
+test "halfway through a Mirror, sixteen guests are drawn well apart, and they end in their places" {
+  tab = open_tab("/#16.hill.{each("nobody", "0")}.mirror")
+  tab.set_frame_rate(20)
+  for _ in 0..2 { tab.click("Step") }
+  wait(500ms)
+  points = List.filled_by(16, guest => transform(tab, css(".guest", showing: guests.name(guest))))
+  for guest, point in points {
+    for other in points[..guest] {
+      expect (point[0] - other[0]).abs() > 45.0 or (point[1] - other[1]).abs() > 45.0
+    }
+  }
+
+  // The figure has the first half of its round in the chart.
+  playhead = tab.attribute(css(".playhead"), "x") else ""
+  expect playhead.replace("%", "").to_float()?.round() == 25.0
+  wait(1s)
+  for guest in 0..16 { expect drawn_place(tab, guest, 16) == 15 - guest }
+}

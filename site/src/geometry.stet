@@ -19,8 +19,9 @@ pub fn spot(place: Int, size: RingSize) -> Point {
 // Returns how large to draw the dancers, who shrink as the ring fills.
 pub fn stature(size: RingSize) -> F64 { 1.56 - 0.042 * F64(size) }
 
-// The way from one place to another is a quadratic curve.
-pub data Curve { from: Point, control: Point, to: Point }
+// The way from one place to another is a quadratic curve. `start` and `duration` say when the
+// dancer travels it, as fractions of the figure's time.
+pub data Curve { from: Point, control: Point, to: Point, start: F64 = 0.0, duration: F64 = 1.0 }
 
 // Each dancer bears to their own left, so that two who trade places pass each other. In a reversed
 // figure they bear right, which retraces the same tracks backward.
@@ -33,6 +34,36 @@ pub fn curve(journey: (Int, Int), size: RingSize, way: Way) -> Curve {
   }
 
   Curve { from, control, to }
+}
+
+// These are the turns that a Mirror's pairs take, from the head down. Neighbors are never next to
+// each other in time.
+const mirror_turns = [1.0, 3.0, 0.0, 2.0]
+
+// In a Mirror everybody has to cross one line, which has no room for them all. So the pairs take
+// turns, and bear left and right alternately. Their ways dip toward the middle of the floor, to
+// clear those who are standing. A reversed Mirror is the same dance backward.
+pub fn mirror_curve(journey: (Int, Int), size: RingSize, way: Way) -> Curve {
+  (from, to) = (spot(journey.0, size), spot(journey.1, size))
+  pair = min(journey.0, journey.1)
+  (across, down) = (to.x - from.x, to.y - from.y)
+  bears_left = (pair % 2 == 0) == (way is :as_called)
+  bend = (if bears_left { 65.0 } else { -65.0 }) / (across * across + down * down).sqrt()
+  middle = from.toward(to, 0.5)
+  control = Point { x: 0.3 * middle.x + down * bend, y: 0.3 * middle.y - across * bend }
+  start = mirror_turns[pair % 4] / 6.0
+  Curve {
+    from,
+    control,
+    to,
+    start: if way is :as_called { start } else { 0.5 - start },
+    duration: 0.5,
+  }
+}
+
+// Returns where the dancer is, as the figure's progress goes from 0 to 1.
+pub fn Curve.position(self, progress: F64) -> Point {
+  @at(eased(((progress - @start) / @duration).clamp(0.0, 1.0)))
 }
 
 pub fn Curve.at(self, fraction: F64) -> Point {
