@@ -7,7 +7,7 @@ It's written in Stet, whose pages are experimental. This one has been tried only
     stet run --watch       # serves it at http://127.0.0.1:8080, and needs Node 22.15 or later
     stet prove             # proves the claims
     stet test              # runs the tests, some of them in Chromium
-    stet test --scripts    # also checks the built page's sound, and its Undo after another site
+    stet test --scripts    # also checks the built page's sound, its search's speed, and its Undo after another site
     stet release           # writes the site to site/dist
 
 ## How to use it
@@ -79,6 +79,13 @@ These hold for every size of ring, and for any figures and left feet.
 **The search** (dance.stet)
 - When it gives a homecoming, that round ends with every guest in place and the spotlight going clockwise, and no earlier round does. When it says "never", no round ever does. The round that it gives for the opening melody is likewise the first.
 - It always comes to an end, and a dance without left feet always gets home.
+- A dance has a homecoming or a loop, and never both. The loop's last round ends with the same places and direction as the earlier round that it names, and no round repeats sooner. That search ends too.
+- Every later round is matched with a round of the loop, which has the same rings, figure by figure.
+
+**The offers** (offers.stet)
+- Each offer is the one change that it holds, alters the round, leaves one to twelve figures, and keeps the guests and left feet. Taking it keeps the tune, and gives a dance that gets home in just the count that it promised.
+- If any single change gets home, there's an offer, and no single change comes nearer to the number than the first.
+- There are at most five, in order of rank, and no two give the same figures. A change that gets home is left out only if an offer of at least its rank gives the same figures, or five rank at least as well. That the ranks break ties as described above is only tested, as are the offers' words.
 
 **The performance and the chart** (phrases.stet, announcement.stet and routes.stet)
 - A performance dances each round's figures in order and then sings, with nothing skipped or repeated. With no figures, it just repeats the opening song.
@@ -95,24 +102,29 @@ These hold for every size of ring, and for any figures and left feet.
 - A called figure goes at the end of the round, unless that has twelve, and no round has more. Removing a figure takes just that one, and moving one loses and repeats none.
 - The left feet belong to somebody who's dancing, and stay through a change of size unless that guest leaves.
 - A dance meets a dare just when it does what the dare asks.
-- Taking up a sheet with a different dance always calls for the performance to start again.
+- Taking up a sheet with a different dance always calls for the performance to start again, and for the offers to go.
 
 ## Where the proofs stop
 
 - No proof covers what a view draws, the player's clock, or the synthesizer. Nor does one say that a view passes the rules the right dance or round.
 - The figures' descriptions and the dares' goals are prose. The proofs are about a second statement of each, in `is_as_described` and `is_earned`.
 - Apart from a figure and a melody, a proof is about a call that returns, and doesn't rule out a panic.
-- The search is proved to end, but not to end soon. The longest dance that's been found takes 2,940 rounds, and the slowest change that's been timed took 0.3 seconds.
-- The proof about starting again only says that `player.rewind` is called, and relies on Stet's experimental model of a page.
+- The search is proved to end, but not to end soon. The longest dance that's been found takes 2,940 rounds, and the slowest change that's been timed took 0.3 seconds. The slowest search for offers that's been timed took 0.2.
+- The proofs about starting again and about the offers going only say that `player.rewind` and `withdraw_offers` are called, and rely on Stet's experimental model of a page.
 
 ## What's checked as it runs
 
 - That a round which is picked isn't past the homecoming. The chart offers no such round, and one would be a panic.
+- That an offer is taken with the guests and left feet that it was made for.
 
 ## What's only tested
 
 - That the dance on the floor is the one in the forecast. That's checked after every event of every page test, and the tests make each kind of change in mid-dance.
-- That the floor, the beam, the chart and the counts show those rings. The floor and the beam are read back for every size of ring, and the chart for every page of a 60-round dance. They're compared with a plain model in plain.tests, which shares no code with the page. The search is compared with it too.
+- That the offers which show are for the dance in the forecast, which is likewise checked after every event. The tests make each kind of change, both during a search and after it.
+- The loop's words, its marks and the chart's end, and that the chart follows a dance past that end.
+- Reading the number, that an offer is one step of Undo and stamps no dare, that a new tune keeps the offers, and asking by keyboard and by touch. site/test/way_home.mjs checks that the built page answers within five seconds while it dances, from a worker, and also with no network.
+- That a Mirror's dancers keep clear of each other, at 200 moments of it, both ways and for every size of ring. Its pairs take turns to cross.
+- That the floor, the beam, the chart and the counts show those rings. The floor and the beam are read back for every size of ring, and the chart for every page of a 60-round dance. They're compared with a plain model in plain.tests, which shares no code with the page. The search, the loop and the offers are compared with it too.
 - Which notes make up each tune, what the band plays, and that the player sends each beat's notes once and in order.
 - The sound. site/test/sound.mjs records the built page in Chromium, with eight guests and each of the four voices. It checks the pitch and side of each note in two songs, and that the beats are even, audible and not clipped. It also imitates a browser that holds the audio, and checks that notes don't pile up. Nothing checks that the timbres are pleasant, or tries real speakers.
 - Undo on the page, and that the address holds the dance that's showing. Five drawn sessions of changes, links, Back, Forward and reloads are compared with a plain list of dances. Other tests have two tabs, fifty steps, and storage that's full or damaged.
@@ -123,9 +135,9 @@ These hold for every size of ring, and for any figures and left feet.
 
 ## Stet's parts
 
-It uses the starter's look, icons, extra/sortable, extra/undo, data_table's pagination, menus, toasts and tooltips. It leaves out these:
+It uses the starter's look, icons, extra/sortable, extra/undo, data_table's pagination, menus, toasts, tooltips and worker. It leaves out these:
 
-- extra/data_table's table, since the routes are a drawing and the left feet are a row of buttons.
+- extra/data_table's table, since the routes are a drawing, and the left feet and the offers are rows of buttons.
 - dialog and tabs, since Undo takes the place of asking first, and the panels are meant to be seen together.
 - menus' Popover for the descriptions, since they should stay open while figures are called.
 - storage's slot for Undo's steps, since a slot can't remove them when a save fails.

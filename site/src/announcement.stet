@@ -11,7 +11,9 @@ pub view Announcement() {
     <p class="headline" class.stumble={player.phrase.way() is :reversed}>
       {headline(player.phrase)}
     </p>
-    <p class="detail">{detail(player.phrase, caller.homecoming, caller.charted(player.phrase.round))}</p>
+    <p class="detail">
+      {detail(player.phrase, caller.homecoming, caller.charted(player.phrase.round))}
+    </p>
   </div>
 }
 

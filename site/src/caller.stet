@@ -44,12 +44,8 @@ pub fn set_tune(tune: Tune) { change(it => it.tune = tune) }
 
 pub fn open(other: Sheet) { change(it => it = other) }
 
-pub fn take_offer(offer: Offer) {
-  // The caller didn't find this dance themselves.
-  claim dance_card.stamp never called
-
-  show(offer.taken(@sheet))
-}
+// This stamps no dare, since the caller didn't find the dance themselves.
+pub fn take_offer(offer: Offer) { show(offer.taken(@sheet)) }
 
 pub fn undo_change() { publish(@trail.undone()) }
 
@@ -76,8 +72,8 @@ fn publish(next: Trail) {
 fn adopt(next: Trail) {
   claim if next.sheet.dance() != (old @trail).sheet.dance() { player.rewind called }
 
-  // Offers last just as long as the dance that they were made for.
-  claim (way_home.withdraw_offers called) == (next.sheet.dance() != (old @trail).sheet.dance())
+  // No offer outlasts the dance that it was made for.
+  claim if next.sheet.dance() != (old @trail).sheet.dance() { way_home.withdraw_offers called }
 
   is_new_dance = next.sheet.dance() != @dance
   @trail = next

@@ -77,21 +77,30 @@ pub fn reprise(dance: Dance) -> Int? {
   first_round(dance, ring => ring.melody() == opening(dance.size).guests)
 }
 
-const buttons: List<Figure> = [:partners, :cross, :along, :corners, :chain, :mirror, :star, :ends, :cast]
+const buttons: List<Figure> = [
+  :partners, :cross, :along, :corners, :chain, :mirror, :star, :ends, :cast,
+]
 
 // Returns the name and the figures of each single change, in the order that settles a tie.
 fn changes(called: [Figure]) -> List<(Text, List<Figure>)> {
   var found = List<(Text, List<Figure>)>()
-  for at in 1..=called.size { found.push(("Remove figure {at}", called[..at - 1] + called[at..])) }
+  for at in 1..=called.size {
+    found.push(("Remove figure {at}", called[..at - 1] + called[at..]))
+  }
+
   for at in 1..=called.size {
     for figure in buttons {
-      found.push(("Replace figure {at} with {figure.title}", called[..at - 1] + [figure] + called[at..]))
+      found.push(
+        ("Replace figure {at} with {figure.title}", called[..at - 1] + [figure] + called[at..])
+      )
     }
   }
 
   for at in 1..=called.size + 1 {
     for figure in buttons {
-      found.push(("Add {figure.title} as figure {at}", called[..at - 1] + [figure] + called[at - 1..]))
+      found.push(
+        ("Add {figure.title} as figure {at}", called[..at - 1] + [figure] + called[at - 1..])
+      )
     }
   }
 

@@ -24,7 +24,15 @@ pub view RoundChart(round: Int) {
     class="plain round-chart"
     class.in-loop={@is_in_loop}
     data-round={round}
-    aria-label={if @is_homecoming { "{@title}, home" } else if @is_in_loop { "{@title}, in the loop" } else { @title }}
+    aria-label={
+      if @is_homecoming {
+        "{@title}, home"
+      } else if @is_in_loop {
+        "{@title}, in the loop"
+      } else {
+        @title
+      }
+    }
     aria-description={@notes.join(" ")}
     aria-current={if caller.charted(player.latest_round) == round { "step" }}
     on.click={player.hear_round(round)}
@@ -35,7 +43,9 @@ pub view RoundChart(round: Int) {
         <span class="backward"><Icon name={icons.rotate_ccw}/>"backward"</span>
       }
       if @is_homecoming { <span class="home"><Icon name={icons.house}/>"home"</span> }
-      if @is_in_loop { <span class="loop"><Icon name={icons.repeat}/>"loop"</span> }
+      if @is_in_loop {
+        <span class="loop"><Icon name={icons.repeat}/>"loop"</span>
+      }
     </span>
     <ColumnNames trace={@trace}/>
     <Braid trace={@trace}/>
