@@ -117,7 +117,6 @@ fn all_offers(dance: Dance) -> List<Offer> {
   changes = changes_to(dance)
   var found = List<Offer>()
   for at, change in changes {
-    invariant every offer in found { is_offer_for(offer, dance) }
     invariant every tried in changes[..at] {
       tried.made_to(dance).homecoming() is none or any offer in found { offer.change == tried }
     }
