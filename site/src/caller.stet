@@ -23,7 +23,7 @@ pub live sheet = @trail.sheet
 pub live can_undo = @trail.can_undo()
 pub live dance = @sheet.dance()
 pub live homecoming = @dance.homecoming()
-pub live lost_in = @dance.find_loop()
+pub live lost_in = if @homecoming is none { @dance.find_loop() } else { none }
 
 // The chart has just the first lap of a loop, which stands for the later ones.
 pub fn charted(round: Int) -> Int { @lost_in?.original(round) else round }
