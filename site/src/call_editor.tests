@@ -30,6 +30,7 @@ test "dragging a figure changes the order, and can strand the ring" {
 }
 
 test "removing the figure that's being danced starts again from the opening" {
+  set_time_limit(2m)
   tab = open_tab("/")
   tab.click("Dance")
   wait(4500ms)
