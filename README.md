@@ -17,11 +17,17 @@ It's written in Stet, whose pages are experimental. This one has been tried only
 - Give somebody **two left feet**. Each guest's button shows what that would do to the count.
 - **Everybody's route** charts the dance, with each figure's name over its column and each round's melody below. Pick a round to hear it, or a guest to follow them. A long dance has a pager above its rounds and another below.
 - **Find a way home** offers up to five single changes that bring the ring home in about as many rounds as you ask for.
-- **Try a dance** has five that are ready-made, and **Copy link** shares yours.
+- **Try a dance** has six that are ready-made, and **Copy link** shares yours.
 - **Undo** brings back the dance before, with its figures, guests, left feet and tune.
-- **Your dance card** has six dares. They're stamped when a change of yours meets one, and not by a link, by Undo or by taking an offer.
+- **Your dance card** has six dares. They're stamped when a change of yours meets one, and not by a link, by Undo, by a change of tune or by taking an offer.
 
 A count or number of a round is written with its comma, as in "Round 1,470". Changing the figures, the guests or the left feet starts the dance again from its opening. A hidden tab waits. If the browser holds the sound, as in a phone call, the dance goes on in silence, and only one note waits for it.
+
+### Twinkle, twinkle
+
+- It's the fifth tune, and the only one in which guests share notes. From Ada to Pia they carry C4 C4 G4 G4 A4 A4 G4 G4 F4 F4 E4 E4 D4 D4 C4 C4, and a smaller ring takes as many as it has guests. It has the voice of Wedding bells, and the band plays in C major.
+- The opening melody is back whenever the same notes are sung in the same order, whoever sings them. So one Swap partners brings this tune back. The forecast names the first such round, each one before the homecoming is headed "The right tune, the wrong places", and that meets the dare The impostors.
+- A homecoming, a loop and an offer go by places and direction, so they're the same in every tune.
 
 ### A ring that never gets home
 
@@ -55,13 +61,14 @@ A count or number of a round is written with its comma, as in "Round 1,470". Cha
 5. The dance on the floor is always the one in the forecast and the address.
 6. A dance with figures has a homecoming or a loop, never both. The repeat that's announced is a true one, in places and direction, and no round repeats sooner.
 7. Taking an offer gives just the count that it promised, and no single change comes nearer to the number than the first offer.
+8. Each guest sings the note that's written on them, in every round and for every size of ring.
 
 The brief left some things open, and the owner has settled them.
 
 - **What's reversed?** Just the one figure that begins with the left-footed guest at the head. So left-footed Ada reverses the very first figure, since she's at the head. It's danced backward, so that it would undo the called figure. A swap is its own reverse.
 - **What's "the direction"?** It's the spotlight's. Each reversed figure turns it round, and the melody is then read the other way from the head. So everybody can be in place and still not be home.
 - **Does every dance get home?** No. Left feet can trip the ring into a loop that misses the start, and the page then shows that loop.
-- **Is the opening melody always a homecoming?** Nearly. A ring in reverse order sings it too under a backward spotlight, and the page then gives both rounds.
+- **Is the opening melody always a homecoming?** No. A ring in reverse order sings it too under a backward spotlight, and the page then gives both rounds. It does the same when guests who share a note have traded places.
 - **How many guests and figures?** An even number of guests, from eight to sixteen, so that everybody has a partner and somebody opposite. A round has twelve figures at most.
 - **Does a link show that it's whole?** No, links have no end mark, and every link that opens a dance goes on opening the same one. So one that's cut at the end of a word, such as `#8.hill.5.partners.cross`, opens as a shorter dance.
 
