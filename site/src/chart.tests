@@ -1,10 +1,11 @@
 import test_tabs { BrowserTab, css, open_tab, wait }
 import ./dance { Dance }
-import ./figures { Figure }
+import ./figures { Figure, max_guests, min_guests }
 import ./helpers { SilentSpeaker, detail, headline, in_pager, open_phone, standing, sung }
 import ./plain
 import ./synth { Speaker }
 import ./guests
+import ./tunes { Tune }
 
 with test_tabs, Speaker = SilentSpeaker {}
 
@@ -36,6 +37,25 @@ test "picking a round stands the guests there, and sings the melody that's drawn
   // C4 is drawn 56 pixels down, and each step of the scale is 7 higher.
   for beat, y in [49, 7, 21, 28, 14, 56, 42, 35] {
     expect tab.attribute(in_round(1, ".tone:nth-child({beat + 1})"), "y") == "{y}"
+  }
+}
+
+test "in every tune and size of ring, a higher note is drawn higher, and all are within the staff" {
+  set_time_limit(2m)
+  tab = open_tab("/")
+  for tune in Tune.all {
+    for size in min_guests..=max_guests by 2 {
+      tab.visit("/#{size}.{tune.name}.nobody")
+      staff = tab.bounding_box(css(".staff"))
+      tones = tab.bounding_boxes(css(".tone"))
+      expect tones.size == size
+      for guest, tone in tones {
+        expect staff.y <= tone.y and tone.y + tone.height <= staff.y + staff.height
+        for other in 0..size {
+          expect (tone.y < tones[other].y) == (tune.pitch(size, guest) > tune.pitch(size, other))
+        }
+      }
+    }
   }
 }
 

@@ -1,0 +1,108 @@
+// Twinkle, twinkle is the one tune in which guests share notes.
+import test_tabs { BrowserTab, css, open_tab, wait }
+import ./dance { Dance }
+import ./figures { RingSize }
+import ./helpers { SilentSpeaker, detail, forecast, headline, heard, sung }
+import ./plain
+import ./synth { Speaker }
+import ./tunes
+import ./guests
+
+with test_tabs, Speaker = SilentSpeaker {}
+
+const song = "C4 C4 G4 G4 A4 A4 G4 G4 F4 F4 E4 E4 D4 D4 C4 C4"
+
+fn worn(tab: BrowserTab) -> Text { tab.texts(css(".guest .note")).join(" ") }
+
+fn charted(tab: BrowserTab, round: Int) -> Text? {
+  tab.attribute(css("[data-round='{round}']"), "aria-description")
+}
+
+test "it's last in the list, and the guests wear its notes and ring them out a beat apiece" {
+  tab = open_tab("/#16.twinkle.nobody")
+  tab.set_frame_rate(20)
+  expect tab.texts(css(".settings label:last-child option"))
+    == ["Over the hill", "Do re mi", "Wedding bells", "Midnight zigzag", "Twinkle, twinkle"]
+  expect tab.value("Tune") == "twinkle" and worn(tab) == song
+  tab.click("Dance")
+  wait(3900ms)
+  expect sung() == song and heard().count(sound => sound.instrument is :guest(:bell)) == 16
+  tab.type("Guests", "10")
+  expect worn(tab) == "C4 C4 G4 G4 A4 A4 G4 G4 F4 F4" and charted(tab, 0) == worn(tab)
+}
+
+test "choosing it is one step of Undo, and it falls apart and comes back for the homecoming" {
+  tab = open_tab("/#8.hill.5.partners.cross.along")
+  tab.set_frame_rate(10)
+  tab.type("Tune", "Twinkle, twinkle")
+  expect tab.address() == "/#8.twinkle.5.partners.cross.along"
+  expect forecast(tab) == "Home after 4 rounds" and charted(tab, 1) == "G4 A4 A4 G4 G4 C4 C4 G4"
+  tab.click("Round 4, home")
+  expect headline(tab) == "Homecoming!"
+  wait(3s)
+  expect sung() == "C4 C4 G4 G4 A4 A4 G4 G4" and headline(tab) == "Everybody's home. Take a bow!"
+  tab.reload()
+  tab.click("Undo")
+  expect tab.value("Tune") == "hill" and tab.is_disabled("Undo")
+  expect tab.texts(css(".guest[transform='translate(155.6 -155.6)'] text")) == ["E4", "Bo"]
+}
+
+test "the band plays it in C major" {
+  tab = open_tab("/#8.twinkle.5.partners.cross.along")
+  tab.set_frame_rate(10)
+  tab.click("Dance")
+  wait(6s)
+  guitar = heard().filter(sound => sound.instrument is :guitar)
+  expect guitar.map(sound => tunes.note_name(sound.pitch)).join(" ")
+    == "A3 C4 E4 A4 F3 A3 C4 F4 G4 D4 B3 G3"
+}
+
+test "a lost ring has the same loop as in any tune" {
+  tab = open_tab("/#8.twinkle.4.along")
+  expect forecast(tab) == "This ring never gets home"
+  expect tab.has_text(css(".forecast .loop"), "rounds 2 to 5 repeat")
+  tab.click("Round 3, in the loop")
+  expect detail(tab).ends_with("spotlight counterclockwise")
+  wait(3s)
+  expect sung() == "G4 A4 A4 G4 G4 C4 C4 G4" and charted(tab, 3) == sung()
+}
+
+test "choosing it in the middle of a round keeps the dance going, and the offers" {
+  tab = open_tab("/#8.hill.5.partners.cross.along.mirror")
+  tab.set_frame_rate(10)
+  tab.click("Dance")
+  tab.type("Rounds wanted", "8")
+  tab.click("Ask for offers")
+  wait(3500ms)
+  offers = tab.texts(css(".offer"))
+  playhead = tab.attribute(css(".playhead"), "x")
+  tab.type("Tune", "Twinkle, twinkle")
+  expect headline(tab) == "Cross the circle!" and tab.attribute(css(".playhead"), "x") == playhead
+  wait(4500ms)
+  expect sung() == "C4 E4 G4 B4 C5 A4 F4 D4 A4 G4 G4 C4 C4 G4 G4 A4"
+  expect offers.size == 5 and tab.texts(css(".offer")) == offers
+  tab.click(css("li:nth-child(3) > .offer"))
+  expect tab.address() == "/#8.twinkle.5.partners.cross.along.cast"
+  expect forecast(tab) == "Home after 8 rounds"
+}
+
+test "each guest sings the note that they wear, in every round and every size of ring" {
+  set_time_limit(2m)
+  size: RingSize = each(8, 10, 12, 14, 16)
+  rings = plain.rounds(Dance { size, figures: [:star], left_footed: 0 })
+  expect rings.any(ring => ring.is_backward)
+  notes = song.words().list()
+  tab = open_tab("/#{size}.twinkle.0.star")
+  tab.set_frame_rate(20)
+  for round, ring in rings {
+    tab.click(css("[data-round='{round}']"))
+    wait(75ms)
+    for guest in ring.melody() {
+      expect tab.texts(css(".guest:has(.singing) text")) == [notes[guest], guests.name(guest)]
+      expect sung().ends_with(notes[guest]) and tab.count(css(".tone.sounding")) == 1
+      wait(250ms)
+    }
+  }
+
+  expect sung().words().list().size == rings.size * size
+}
