@@ -4,12 +4,14 @@ import ./figures { head }
 import ./guests
 import ./phrases { Phrase }
 import ./player
+import ./ring { Ring }
+import ./tunes { Tune }
 
 pub view Announcement() {
   // A screen reader would talk over the music, so it's told only while the dance stands still.
   <div class="announcement" aria-live={if player.is_moving { "off" } else { "polite" }}>
     <p class="headline" class.stumble={player.phrase.way() is :reversed}>
-      {headline(player.phrase)}
+      {headline(player.phrase, caller.sheet.tune)}
     </p>
     <p class="detail">
       {detail(player.phrase, caller.homecoming, caller.charted(player.phrase.round))}
@@ -17,25 +19,31 @@ pub view Announcement() {
   </div>
 }
 
-fn headline(phrase: Phrase) -> Text {
+fn headline(phrase: Phrase, tune: Tune) -> Text {
   match phrase.part {
     :figure(figure, :as_called) => "{figure.title}!"
     :figure(figure, :reversed) =>
       "{figure.title}, reversed by {guests.name(phrase.ring.guests[head])}!"
-    :song => song_headline(phrase)
+    :song => song_headline(phrase, tune)
     :bow => "Everybody's home. Take a bow!"
   }
 }
 
-fn song_headline(song: Phrase) -> Str {
+fn song_headline(song: Phrase, tune: Tune) -> Str {
   proved require song.part is :song
 
   // These words come in the round that the forecast gives, and in no other.
   claim (result == "Homecoming!") == (song.dance.homecoming() == song.round)
 
+  // The words agree with what's heard, so the opening melody is never called reshuffled.
+  claim (result == "The right tune, the wrong places")
+    == (song.round > 0
+      and song.dance.homecoming() != song.round
+      and song.ring.notes(tune) == Ring.opening(song.ring.size).notes(tune))
+
   if song.round == 0 { return "The opening melody" }
   if song.is_homecoming() { return "Homecoming!" }
-  if song.ring.sings_opening_melody() { return "The right tune, the wrong places" }
+  if song.ring.sings_opening_melody(tune) { return "The right tune, the wrong places" }
   if song.ring.is_everybody_in_place() { return "The right places, the wrong way round" }
   "The tune, reshuffled"
 }

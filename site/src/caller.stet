@@ -52,7 +52,7 @@ pub fn undo_change() { publish(@trail.undone()) }
 fn change(make_change: fn(edit Sheet)) {
   var changed = copy @sheet
   make_change(edit changed)
-  if changed.dance() != @dance { dance_card.stamp(changed.dance()) }
+  if changed.dance() != @dance { dance_card.stamp(changed) }
   show(changed)
 }
 

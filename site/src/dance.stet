@@ -1,6 +1,7 @@
 // A dance is a list of figures, which is danced round after round until the ring is home.
 import ./figures { Figure, RingSize }
 import ./ring { Ring }
+import ./tunes { Tune }
 
 part proofs/dance
 
@@ -68,23 +69,24 @@ pub fn Dance.homecoming(self) -> Int? {
   @first_round(:home)
 }
 
-// Returns the first round that brings back the opening melody. That's nearly always the homecoming,
-// but a ring that stands in reverse order sings it too if the spotlight runs backward.
-pub fn Dance.reprise(self) -> Int? {
-  claim is_first_round(self, :opening_melody, result)
+// Returns the first round that brings back the opening melody. That can be before the homecoming,
+// if guests who share a note have traded places, or the ring stands in reverse order and the
+// spotlight runs backward.
+pub fn Dance.reprise(self, tune: Tune) -> Int? {
+  claim is_first_round(self, :opening_melody(tune), result)
 
   // This says it again without `Goal.is_met`, which the search shares.
-  spec opening = Ring.opening(@size).melody()
+  spec opening = Ring.opening(@size).notes(tune)
   claim if result is some(round) {
-    danced(self, round).melody() == opening
-      and every earlier in 1..round { danced(self, earlier).melody() != opening }
+    danced(self, round).notes(tune) == opening
+      and every earlier in 1..round { danced(self, earlier).notes(tune) != opening }
   }
 
   claim if result is none {
-    every round: Int { round < 1 or danced(self, round).melody() != opening }
+    every round: Int { round < 1 or danced(self, round).notes(tune) != opening }
   }
 
-  @first_round(:opening_melody)
+  @first_round(:opening_melody(tune))
 }
 
 // Round `last` ends just like round `earlier`, so the rounds from `earlier + 1` to `last` repeat
@@ -160,12 +162,12 @@ pub proof fn rounds_match_their_originals(dance: Dance, found: Loop, round: Int,
   }
 }
 
-type Goal = home | opening_melody
+type Goal = home | opening_melody(Tune)
 
 fn Goal.is_met(self, ring: Ring) -> Bool {
   match self {
     :home => ring.is_home()
-    :opening_melody => ring.sings_opening_melody()
+    :opening_melody(tune) => ring.sings_opening_melody(tune)
   }
 }
 

@@ -40,18 +40,29 @@ test "left feet that never reach the head change nothing" {
 }
 
 test "the opening melody comes back at the homecoming, or sooner if the ring is mirrored" {
-  expect Dance { size: 8, figures: [:partners], left_footed: 0 }.reprise() == 4
+  expect Dance { size: 8, figures: [:partners], left_footed: 0 }.reprise(:hill) == 4
 
   mirrored = Dance { size: 8, figures: [:cast, :mirror, :cast, :ends], left_footed: 7 }
   expect mirrored.after_rounds(1).guests == [0, 7, 6, 5, 4, 3, 2, 1]
-  expect mirrored.reprise() == 1 and mirrored.homecoming() == 10
+  expect mirrored.reprise(:hill) == 1 and mirrored.homecoming() == 10
+}
+
+test "the opening melody comes back when only guests who share a note have traded places" {
+  swap = Dance { size: 16, figures: [:partners] }
+  expect swap.reprise(:twinkle) == 1 and swap.reprise(:bells) == 2 and swap.homecoming() == 2
+
+  // Ada, Bo and Pia all carry C4, but Nia has D4.
+  expect Dance { size: 16, figures: [:star] }.reprise(:twinkle) == 1
+  expect Dance { size: 14, figures: [:star] }.reprise(:twinkle) == 3
 }
 
 type FewFigures = List<Figure> where it.size <= 5
 
 fn expect_plain_answers(dance: Dance) {
   expect dance.homecoming() == plain.homecoming(dance)
-  expect dance.reprise() == plain.reprise(dance)
+  expect dance.reprise(:twinkle) == plain.twinkle_reprise(dance)
+  reprise = plain.reprise(dance)
+  for tune in [Tune.hill, :scale, :bells, :midnight] { expect dance.reprise(tune) == reprise }
   expect dance.find_loop().map(it => (it.earlier, it.last)) == plain.repeat(dance)
 }
 

@@ -3,8 +3,8 @@ import icons { Icon }
 import json { Json }
 import storage
 import widgets/toasts
-import ./dance { Dance }
 import ./dares { Dare }
+import ./sheet { Sheet }
 
 // `met` has the dares' names.
 data Stamps { met: List<Text> = [] }
@@ -14,8 +14,8 @@ live stamps = storage.slot("dance-card", Stamps {})
 
 fn is_stamped(dare: Dare) -> Bool { @stamps.value.met.has(dare.name) }
 
-pub fn stamp(dance: Dance) {
-  for dare in dares.met_by(dance) {
+pub fn stamp(sheet: Sheet) {
+  for dare in dares.met_by(sheet.dance(), sheet.tune) {
     if is_stamped(dare) { continue }
     @stamps.change(it => it.met.push(dare.name))
     toasts.show("Stamped on your dance card: {dare.title}", kind: :success)

@@ -1,5 +1,6 @@
 // Puzzles for a caller who has the hang of it.
 import ./dance { Dance, danced }
+import ./tunes { Tune }
 
 pub table Dare | title: Str       | goal: Str {
   seven        | "Lucky seven"    | "Get home in exactly 7 rounds."
@@ -10,16 +11,16 @@ pub table Dare | title: Str       | goal: Str {
   impostors    | "The impostors"  | "Bring back the opening melody while the ring isn't home. Try a Mirror between two Cast offs, and one figure more."
 }
 
-pub fn met_by(dance: Dance) -> List<Dare> {
-  claim every dare: Dare { result.has(dare) == is_earned(dare, dance) }
+pub fn met_by(dance: Dance, tune: Tune) -> List<Dare> {
+  claim every dare: Dare { result.has(dare) == is_earned(dare, dance, tune) }
 
   if dance.figures.is_empty() { return [] }
   homecoming = dance.homecoming()
-  Dare.all.filter(dare => dare.is_met(dance, homecoming))
+  Dare.all.filter(dare => dare.is_met(dance, tune, homecoming))
 }
 
 // This is each dare's goal again, with the numbers that the card shows.
-spec fn is_earned(dare: Dare, dance: Dance) -> Bool {
+spec fn is_earned(dare: Dare, dance: Dance, tune: Tune) -> Bool {
   if dance.figures.is_empty() { return false }
   home = dance.homecoming()
   match dare {
@@ -30,13 +31,13 @@ spec fn is_earned(dare: Dare, dance: Dance) -> Bool {
       and rounds < without
     :long_night => dance.size == 8 and (home else 0) >= 50
     :dawn => (home else 0) >= 400
-    :impostors => dance.reprise() is some(round) and not danced(dance, round).is_home()
+    :impostors => dance.reprise(tune) is some(round) and not danced(dance, round).is_home()
   }
 }
 
-fn Dare.is_met(self, dance: Dance, homecoming: Int?) -> Bool {
+fn Dare.is_met(self, dance: Dance, tune: Tune, homecoming: Int?) -> Bool {
   match (self, homecoming) {
-    (:impostors, _) => dance.reprise() != homecoming
+    (:impostors, _) => dance.reprise(tune) != homecoming
     (_, none) => false
     (:seven, some(rounds)) => rounds == 7
     (:errand, some(rounds)) => rounds == 1 and Set.of(dance.figures).size == dance.figures.size

@@ -23,7 +23,7 @@ pub view Forecast() {
 
 // There's room for one remark, so an early reprise takes the place of the usual one.
 view Answer(count: Str, title: Str, children: view()) {
-  live reprise = caller.dance.reprise()
+  live reprise = caller.dance.reprise(caller.sheet.tune)
 
   <strong class="count" class.thousands={count.has(',')} aria-hidden="true">{count}</strong>
   <div>

@@ -73,8 +73,14 @@ pub fn repeat(dance: Dance) -> (Int, Int)? {
   if earlier == 0 { none } else { (earlier, last) }
 }
 
+// This is for a tune in which each guest has a note of their own.
 pub fn reprise(dance: Dance) -> Int? {
   first_round(dance, ring => ring.melody() == opening(dance.size).guests)
+}
+
+pub fn twinkle_reprise(dance: Dance) -> Int? {
+  notes = "CCGGAAGGFFEEDDCC".bytes
+  first_round(dance, ring => ring.melody().map(guest => notes[guest]) == notes[..dance.size])
 }
 
 const buttons: List<Figure> = [

@@ -1,6 +1,7 @@
 // Who stands where, and what one figure does to that. A guest is known by the number of their
 // home, which is the place where they begin.
 import ./figures { Figure, RingSize, Way, head }
+import ./tunes { Tune }
 
 // The way that the spotlight travels round the ring.
 pub type Direction = clockwise | counterclockwise
@@ -102,11 +103,21 @@ pub fn Ring.melody(self) -> List<Int> {
   List.filled_by(@size, beat => @guests[@lit_place(beat)])
 }
 
-pub fn Ring.sings_opening_melody(self) -> Bool {
-  claim result == (@melody() == Ring.opening(@size).melody())
+// Returns the pitches of the melody.
+pub fn Ring.notes(self, tune: Tune) -> List<Int> { @melody().map(guest => tune.pitch(@size, guest)) }
+
+// This goes by ear, so guests who share a note can stand in for each other.
+pub fn Ring.sings_opening_melody(self, tune: Tune) -> Bool {
+  claim result == (@notes(tune) == Ring.opening(@size).notes(tune))
+
+  // In the other tunes, only the same guests in the same order can sing it.
+  claim if tune is not :twinkle { result == (@melody() == Ring.opening(@size).melody()) }
+
+  // A ring that sings it without being home really does have somebody in the wrong place.
+  claim if result and @is_everybody_in_place() { @is_home() }
 
   for beat in 0..@size {
-    if @guests[@lit_place(beat)] != beat { return false }
+    if tune.pitch(@size, @guests[@lit_place(beat)]) != tune.pitch(@size, beat) { return false }
   }
 
   true

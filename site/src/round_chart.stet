@@ -18,7 +18,7 @@ pub view RoundChart(round: Int) {
   live title = if round == 0 { "Opening" } else { "Round {round.with_commas()}" }
   live is_homecoming = caller.homecoming == round
   live is_in_loop = caller.lost_in is some(found) and found.has(round)
-  live notes = @trace.ending.melody().map(guest => tunes.note_name(caller.sheet.pitch(guest)))
+  live notes = @trace.ending.notes(caller.sheet.tune).map(tunes.note_name)
 
   <button
     class="plain round-chart"

@@ -106,3 +106,36 @@ test "each guest sings the note that they wear, in every round and every size of
 
   expect sung().words().list().size == rings.size * size
 }
+
+test "the opening melody is announced when it's heard, though other guests sing it" {
+  tab = open_tab("/#8.hill.nobody.partners")
+  tab.set_frame_rate(10)
+  tab.click("Round 1")
+  expect headline(tab) == "The tune, reshuffled" and tab.count(css(".reprise")) == 0
+  tab.type("Tune", "Twinkle, twinkle")
+  expect headline(tab) == "The right tune, the wrong places" and charted(tab, 1) == charted(tab, 0)
+  expect forecast(tab) == "Home after 2 rounds" and tab.has_text(css(".reprise"), "round 1:")
+  tab.click("Undo")
+  expect headline(tab) == "The tune, reshuffled" and tab.count(css(".reprise")) == 0
+}
+
+test "the right tune from the wrong places isn't a homecoming, however often it comes" {
+  tab = open_tab("/#16.twinkle.nobody.star")
+  expect forecast(tab) == "Home after 3 rounds" and tab.has_text(css(".reprise"), "round 1:")
+  for round in 1..=2 {
+    tab.click("Round {round}")
+    expect headline(tab) == "The right tune, the wrong places"
+  }
+
+  tab.click("Round 3, home")
+  expect headline(tab) == "Homecoming!"
+}
+
+test "a figure that brings it back from the wrong places earns a stamp, and choosing it doesn't" {
+  tab = open_tab("/#8.hill.nobody.partners")
+  tab.type("Tune", "Twinkle, twinkle")
+  tab.click("Clear")
+  expect tab.is_visible("0 of 6 dares met")
+  tab.click("Call Swap partners")
+  expect tab.texts(css(".stamped strong")) == ["The impostors"]
+}
