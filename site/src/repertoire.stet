@@ -12,4 +12,5 @@ pub const pieces: List<Piece> = [
   Piece { title: "Threes Against Fives", sheet: Sheet(8, [:chain, :star], none, :scale) },
   Piece { title: "Elsa's Lost Again", sheet: Sheet(8, [:along], 4, :midnight) },
   Piece { title: "The Whole Village", sheet: Sheet(16, [:mirror, :cast], 0, :hill) },
+  Piece { title: "The Wandering Star", sheet: Sheet(16, [:along], none, :twinkle) },
 ]

@@ -9,6 +9,7 @@ test "a ready-made dance replaces the sheet, and can be undone" {
     ("Threes Against Fives", "Home after 15 rounds"),
     ("Elsa's Lost Again", "This ring never gets home"),
     ("The Whole Village", "Home after 48 rounds"),
+    ("The Wandering Star", "Home after 8 rounds"),
   )
   tab = open_tab("/#10.bells.nobody.star")
   tab.click("Try a dance")

@@ -1,5 +1,5 @@
 // Twinkle, twinkle is the one tune in which guests share notes.
-import test_tabs { BrowserTab, css, open_tab, wait }
+import test_tabs { BrowserTab, css, open_tab, role, wait }
 import ./dance { Dance }
 import ./figures { RingSize }
 import ./helpers { SilentSpeaker, detail, forecast, headline, heard, sung }
@@ -138,4 +138,19 @@ test "a figure that brings it back from the wrong places earns a stamp, and choo
   expect tab.is_visible("0 of 6 dares met")
   tab.click("Call Swap partners")
   expect tab.texts(css(".stamped strong")) == ["The impostors"]
+}
+
+test "The Wandering Star is the last ready-made dance, and its song is back only when it's home" {
+  tab = open_tab("/")
+  expect worn(tab) == "C4 E4 G4 B4 C5 A4 F4 D4"
+  tab.click("Try a dance")
+  expect tab.texts(role(:menuitem)).last() == "The Wandering Star"
+  tab.click("The Wandering Star")
+  expect tab.address() == "/#16.twinkle.nobody.along" and forecast(tab) == "Home after 8 rounds"
+  expect charted(tab, 2) == "D4 D4 C4 C4 C4 C4 G4 G4 A4 A4 G4 G4 F4 F4 E4 E4"
+  expect tab.count(css(".reprise")) == 0 and tab.is_visible("0 of 6 dares met")
+
+  tones = tab.bounding_boxes(css("[data-round='0'] .tone"))
+  (ada, cleo, elsa, ivo) = (tones[0], tones[2], tones[4], tones[8])
+  expect elsa.y < cleo.y < ivo.y < ada.y
 }
