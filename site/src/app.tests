@@ -41,6 +41,8 @@ test "no forecast or announcement moves the buttons below it, in any width of wi
     ("8.scale.2.partners.star.cast.ends.cast", 0),
     ("16.hill.4.cast.partners.chain.ends.cross.cast.mirror.corners.corners", 0),
     ("16.hill.14.mirror.ends.chain.cast.cast", 0),
+    ("16.twinkle.1.star.ends.cast.chain.star.star.star", 0),
+    ("16.twinkle.11.chain.corners.ends.cross.chain.ends.cast.corners.chain", 0),
     ("8.scale.7.cast.mirror.cast.ends", 6),
     ("8.hill.7.mirror.cross", 3),
     ("8.hill.0.partners", 10),

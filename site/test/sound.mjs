@@ -13,12 +13,13 @@ import { json } from "node:stream/consumers"
 const beatSeconds = 0.25
 const noteNames = ["C", "C♯", "D", "D♯", "E", "F", "F♯", "G", "G♯", "A", "A♯", "B"]
 
-// Each tune has its own voice. These are its opening melody, and the one after the first round.
+// These are each tune's opening melody, and the one after the first round.
 const melodies = {
   hill: ["C4 E4 G4 B4 C5 A4 F4 D4", "D4 C5 A4 G4 B4 C4 E4 F4"],
   scale: ["C4 D4 E4 F4 G4 A4 B4 C5", "C5 G4 A4 E4 F4 C4 D4 B4"],
   bells: ["C5 B4 A4 G4 F4 E4 D4 C4", "C4 F4 E4 A4 G4 C5 B4 D4"],
   midnight: ["A3 E4 B3 F4 C4 G♯4 D4 A4", "A4 C4 G♯4 B3 F4 A3 E4 D4"],
+  twinkle: ["C4 C4 G4 G4 A4 A4 G4 G4", "G4 A4 A4 G4 G4 C4 C4 G4"],
 }
 
 // The spotlight goes clockwise from the head in the first song, and the other way in the second.
