@@ -84,7 +84,7 @@ These hold for every size of ring, and for any figures and left feet.
 - Working out a figure or a melody never panics.
 
 **The search** (dance.stet)
-- When it gives a homecoming, that round ends with every guest in place and the spotlight going clockwise, and no earlier round does. When it says "never", no round ever does. The round that it gives for the opening melody is likewise the first.
+- When it gives a homecoming, that round ends with every guest in place and the spotlight going clockwise, and no earlier round does. When it says "never", no round ever does. The round that it gives for the opening melody is likewise the first with the same notes in the same order. In the four older tunes, that takes the same guests in the same order.
 - It always comes to an end, and a dance without left feet always gets home.
 - A dance has a homecoming or a loop, and never both. The loop's last round ends with the same places and direction as the earlier round that it names, and no round repeats sooner. That search ends too.
 - Every later round is matched with a round of the loop, which has the same rings, figure by figure.
@@ -98,6 +98,7 @@ These hold for every size of ring, and for any figures and left feet.
 - A performance dances each round's figures in order and then sings, with nothing skipped or repeated. With no figures, it just repeats the opening song.
 - A round's song is sung by the ring after that many rounds, whether the round was danced to or picked. It has a beat for each guest.
 - A song's headline is "Homecoming!" in the round that the search gives, and in no other. The bow follows that song, and nothing comes after it.
+- Any other round's song is headed "The right tune, the wrong places" just when it has the opening's notes, and somebody is then out of place.
 - In a figure, each guest is sent from their place to the one that they have in the next phrase. It counts as a stumble just when it begins with the left-footed guest at the head.
 - The rings that are worked out for the chart are the search's, in every round, and just the reversed figures are marked.
 
@@ -105,7 +106,7 @@ These hold for every size of ring, and for any figures and left feet.
 - When the tab's trail of dances is given one with other figures, guests, left feet or tune, one Undo gives back exactly the one before. Given the same again, it adds no step. That the page passes every change and link to that trail, and saving it for a reload, are only tested.
 
 **The rest** (tunes.stet, score.stet, sheet.stet, dares.stet and caller.stet)
-- No two guests share a note. On each beat of a song, the score has the note of the guest in the spotlight, and no other guest's.
+- No two guests share a note, except in Twinkle, twinkle. On each beat of a song, the score has the note of the guest in the spotlight, and no other guest's.
 - A called figure goes at the end of the round, unless that has twelve, and no round has more. Removing a figure takes just that one, and moving one loses and repeats none.
 - The left feet belong to somebody who's dancing, and stay through a change of size unless that guest leaves.
 - A dance meets a dare just when it does what the dare asks.
@@ -113,7 +114,7 @@ These hold for every size of ring, and for any figures and left feet.
 
 ## Where the proofs stop
 
-- No proof covers what a view draws, the player's clock, or the synthesizer. Nor does one say that a view passes the rules the right dance or round.
+- No proof covers what a view draws, the player's clock, or the synthesizer. Nor does one say that a view passes the rules the right dance, round or tune.
 - The figures' descriptions and the dares' goals are prose. The proofs are about a second statement of each, in `is_as_described` and `is_earned`.
 - Apart from a figure and a melody, a proof is about a call that returns, and doesn't rule out a panic.
 - The search is proved to end, but not to end soon. The longest dance that's been found takes 2,940 rounds, and the slowest change that's been timed took 0.3 seconds. The slowest search for offers that's been timed took 0.2.
@@ -132,8 +133,10 @@ These hold for every size of ring, and for any figures and left feet.
 - Reading the number, that an offer is one step of Undo and stamps no dare, that a new tune keeps the offers, and asking by keyboard and by touch. site/test/way_home.mjs checks that the built page answers within five seconds while it dances, from a worker, and also with no network.
 - That a Mirror's dancers keep clear of each other, at 200 moments of it, both ways and for every size of ring. Its pairs take turns to cross.
 - That the floor, the beam, the chart and the counts show those rings. The floor and the beam are read back for every size of ring, and the chart for every page of a 60-round dance. They're compared with a plain model in plain.tests, which shares no code with the page. The search, the loop and the offers are compared with it too.
+- That each guest wears the note that they sing. For Twinkle, twinkle that's read back on every beat of a dance with stumbles, in every size of ring.
+- That the chart draws a higher note higher and keeps within the staff, for every tune and size of ring.
 - Which notes make up each tune, what the band plays, and that the player sends each beat's notes once and in order.
-- The sound. site/test/sound.mjs records the built page in Chromium, with eight guests and each of the four voices. It checks the pitch and side of each note in two songs, and that the beats are even, audible and not clipped. It also imitates a browser that holds the audio, and checks that notes don't pile up. Nothing checks that the timbres are pleasant, or tries real speakers.
+- The sound. site/test/sound.mjs records the built page in Chromium, with eight guests and each of the five tunes. It checks the pitch and side of each note in two songs, and that the beats are even, audible and not clipped. It also imitates a browser that holds the audio, and checks that notes don't pile up. Nothing checks that the timbres are pleasant, or tries real speakers.
 - Undo on the page, and that the address holds the dance that's showing. Five drawn sessions of changes, links, Back, Forward and reloads are compared with a plain list of dances. Other tests have two tabs, fifty steps, and storage that's full or damaged.
 - Undo after a visit to another site. site/test/frozen_page.mjs tries that in the built page, where Chromium freezes the page that's left and wakes it at Back.
 - Where a dragged figure lands, links, stamping and saving the dares, and fitting a phone.
