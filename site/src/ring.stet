@@ -104,7 +104,9 @@ pub fn Ring.melody(self) -> List<Int> {
 }
 
 // Returns the pitches of the melody.
-pub fn Ring.notes(self, tune: Tune) -> List<Int> { @melody().map(guest => tune.pitch(@size, guest)) }
+pub fn Ring.notes(self, tune: Tune) -> List<Int> {
+  @melody().map(guest => tune.pitch(@size, guest))
+}
 
 // This goes by ear, so guests who share a note can stand in for each other.
 pub fn Ring.sings_opening_melody(self, tune: Tune) -> Bool {
