@@ -84,33 +84,36 @@ These hold for every size of ring, and for any figures and left feet.
 - Working out a figure or a melody never panics.
 
 **The search** (dance.stet)
-- When it gives a homecoming, that round ends with every guest in place and the spotlight going clockwise, and no earlier round does. When it says "never", no round ever does. The round that it gives for the opening melody is likewise the first with the same notes in the same order. In the four older tunes, that takes the same guests in the same order.
+- When it gives a homecoming, that round ends with every guest in place and the spotlight going clockwise, and no earlier round does. When it says "never", no round ever does.
+- The round that it gives for the opening melody is the first with the same notes in the same order. Except in Twinkle, twinkle, that means the same guests in the same order.
 - It always comes to an end, and a dance without left feet always gets home.
 - A dance has a homecoming or a loop, and never both. The loop's last round ends with the same places and direction as the earlier round that it names, and no round repeats sooner. That search ends too.
-- Every later round is matched with a round of the loop, which has the same rings, figure by figure.
+- Past the loop's end, each round is danced just like the round that it's said to repeat, figure by figure.
 
 **The offers** (offers.stet)
-- Each offer is the one change that it holds, alters the round, leaves one to twelve figures, and keeps the guests and left feet. Taking it keeps the tune, and gives a dance that gets home in just the count that it promised.
+- Each offer removes, replaces or adds one figure, and leaves one to twelve. Taking it keeps the guests, left feet and tune, and gets the ring home in just the count that it promised.
 - If any single change gets home, there's an offer, and no single change comes nearer to the number than the first.
-- There are at most five, in order of rank, and no two give the same figures. A change that gets home is left out only if an offer of at least its rank gives the same figures, or five rank at least as well. That the ranks break ties as described above is only tested, as are the offers' words.
+- There are at most five, and no two give the same figures. If there are fewer, no other dance that gets home is one change away.
+- The offers are the best by the page's ranking, with the best first. That this ranking is the one under "Finding a way home" is only tested, apart from the first offer being the nearest. So are the offers' words.
 
 **The performance and the chart** (phrases.stet, announcement.stet and routes.stet)
 - A performance dances each round's figures in order and then sings, with nothing skipped or repeated. With no figures, it just repeats the opening song.
 - A round's song is sung by the ring after that many rounds, whether the round was danced to or picked. It has a beat for each guest.
 - A song's headline is "Homecoming!" in the round that the search gives, and in no other. The bow follows that song, and nothing comes after it.
-- Any other round's song is headed "The right tune, the wrong places" just when it has the opening's notes, and somebody is then out of place.
-- In a figure, each guest is sent from their place to the one that they have in the next phrase. It counts as a stumble just when it begins with the left-footed guest at the head.
-- The rings that are worked out for the chart are the search's, in every round, and just the reversed figures are marked.
+- Any other round's song is headed "The right tune, the wrong places" just when it has the opening's notes in the same order. Somebody is then out of place.
+- In a figure, each guest is sent from where they stand to where that figure leaves them. It counts as reversed just when it begins with the left-footed guest at the head.
+- The places that are worked out for the chart are the same as the search's, in every round, and just the reversed figures are marked.
 
 **Undo** (trail.stet)
-- When the tab's trail of dances is given one with other figures, guests, left feet or tune, one Undo gives back exactly the one before. Given the same again, it adds no step. That the page passes every change and link to that trail, and saving it for a reload, are only tested.
+- Once a change of figures, guests, left feet or tune is recorded, one Undo gives back exactly the dance before. Recording the same dance again adds no step.
+- It's only tested that the page records every change and link, that further Undos go further back, and that the steps last through a reload.
 
 **The rest** (tunes.stet, score.stet, sheet.stet, dares.stet and caller.stet)
 - No two guests share a note, except in Twinkle, twinkle. On each beat of a song, the score has the note of the guest in the spotlight, and no other guest's.
 - A called figure goes at the end of the round, unless that has twelve, and no round has more. Removing a figure takes just that one, and moving one loses and repeats none.
 - The left feet belong to somebody who's dancing, and stay through a change of size unless that guest leaves.
 - A dance meets a dare just when it does what the dare asks.
-- Taking up a sheet with a different dance always calls for the performance to start again, and for the offers to go.
+- When the figures, guests or left feet change, the performance is told to start again, and the offers are told to go. That they then do is only tested.
 
 ## Where the proofs stop
 
@@ -118,7 +121,7 @@ These hold for every size of ring, and for any figures and left feet.
 - The figures' descriptions and the dares' goals are prose. The proofs are about a second statement of each, in `is_as_described` and `is_earned`.
 - Apart from a figure and a melody, a proof is about a call that returns, and doesn't rule out a panic.
 - The search is proved to end, but not to end soon. The longest dance that's been found takes 2,940 rounds, and the slowest change that's been timed took 0.3 seconds. The slowest search for offers that's been timed took 0.2.
-- The proofs about starting again and about the offers going only say that `player.rewind` and `withdraw_offers` are called, and rely on Stet's experimental model of a page.
+- The proofs about starting again and about the offers going rely on Stet's experimental model of a page.
 
 ## What's checked as it runs
 
