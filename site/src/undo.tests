@@ -1,4 +1,4 @@
-// Whatever replaces the dance in a tab, one Undo brings it back.
+// Whatever replaces the dance in a tab, one Undo brings it back, or one Redo if that was Undo.
 import random
 import test_tabs { BrowserTab, css, open_tab }
 import ./figures { Figure }
@@ -17,7 +17,7 @@ table Link    | address: Str {
 type Change = call | clear | left_feet | guests | tune | ready_made
 
 // A link from another site loads the page afresh, where one that's pasted in doesn't.
-type Step = change(Change) | paste(Link) | follow(Link) | back | forward | reload | undo
+type Step = change(Change) | paste(Link) | follow(Link) | back | forward | reload | undo | redo
 
 fn make(change: Change, tab: BrowserTab) {
   match change {
@@ -47,10 +47,12 @@ fn addressed(tab: BrowserTab) -> Text {
   if tab.address().cut('#').1 is some(words) { "#{words}" } else { Link.first_steps.address }
 }
 
-// `dances` is all that the tab should remember, and ends with the one that's showing.
+// `dances` ends with the one that's showing, and `undone` with the one that the latest Undo
+// replaced. Between them they're all that the tab should remember.
 fn check_session(first: Link, steps: [Step]) {
   tab = open_tab("/{first.address}")
-  var dances: List<Text> = [shown(tab)], behind = 0, ahead = 0, loads = 0
+  var dances: List<Text> = [shown(tab)], undone = List<Text>()
+  var behind = 0, ahead = 0, loads = 0
   for step in steps {
     before = tab.address()
     match step {
@@ -76,14 +78,19 @@ fn check_session(first: Link, steps: [Step]) {
       :reload => tab.reload()
       :undo => if dances.size > 1 {
         tab.click("Undo")
-        _ = dances.pop()
+        undone.push(dances.remove(dances.size - 1))
+      }
+      :redo => if undone.pop() is some(dance) {
+        tab.click("Redo")
+        dances.push(dance)
       }
     }
 
-    if step is :reload | :undo | :paste(:damaged) | :follow(:damaged) {
+    if step is :reload | :undo | :redo | :paste(:damaged) | :follow(:damaged) {
       expect shown(tab) == dances.last()
     } else if shown(tab) != dances.last() {
       dances.push(shown(tab))
+      undone.clear()
     }
 
     if step is :paste(link) | :follow(link) and link is not :damaged {
@@ -91,6 +98,7 @@ fn check_session(first: Link, steps: [Step]) {
     }
 
     expect addressed(tab) == shown(tab) and tab.is_enabled("Undo") == (dances.size > 1)
+    expect tab.is_enabled("Redo") == not undone.is_empty()
   }
 
   for dance in reverse dances[..dances.size - 1] {
@@ -99,10 +107,16 @@ fn check_session(first: Link, steps: [Step]) {
   }
 
   expect tab.is_disabled("Undo")
+  for dance in dances[1..] + undone.reversed() {
+    tab.click("Redo")
+    expect shown(tab) == dance and addressed(tab) == dance
+  }
+
+  expect tab.is_disabled("Redo")
 }
 
 // Each session starts a Chromium, so a few long ones cost less than many short ones.
-test "Undo goes back through every dance that the tab has shown" {
+test "Undo goes back through every dance that the tab has shown, and Redo forward again" {
   set_time_limit(3m)
   first = each(Link.all)
   var steps: List<Step> = [:back, :forward, :reload, :undo]
@@ -112,4 +126,15 @@ test "Undo goes back through every dance that the tab has shown" {
   var rng = random.new(u64(Int(first))), session = steps + steps + steps
   rng.shuffle(edit session)
   check_session(first, session)
+}
+
+// A long session seldom has anything to redo, so here each kind of step comes just after an Undo.
+test "a step of Undo ends what could be redone, and nothing else does" {
+  set_time_limit(3m)
+  var steps: List<Step> = [:reload, :back]
+  for link in Link.all { steps.extend([:paste(link), :follow(link)]) }
+
+  steps.extend(Change.all.map(change => Step.change(change)))
+  before: List<Step> = [:paste(:first_steps), :change(:call), :change(:clear), :undo, :undo]
+  check_session(:star, steps.flat_map(step => before + [step, :redo]))
 }
