@@ -18,8 +18,8 @@ It's written in Stet, whose pages are experimental. This one has been tried only
 - **Everybody's route** charts the dance, with each figure's name over its column and each round's melody below. Pick a round to hear it, or a guest to follow them. A long dance has a pager above its rounds and another below.
 - **Find a way home** offers up to five single changes that bring the ring home in about as many rounds as you ask for.
 - **Try a dance** has six that are ready-made, and **Copy link** shares yours.
-- **Undo** brings back the dance before, with its figures, guests, left feet and tune.
-- **Your dance card** has six dares. They're stamped when a change of yours meets one, and not by a link, by Undo, by a change of tune or by taking an offer.
+- **Undo** brings back the dance before, with its figures, guests, left feet and tune. **Redo** takes an Undo back.
+- **Your dance card** has six dares. They're stamped when a change of yours meets one, and not by a link, by Undo or Redo, by a change of tune or by taking an offer.
 
 A count or number of a round is written with its comma, as in "Round 1,470". Changing the figures, the guests or the left feet starts the dance again from its opening. A hidden tab waits. If the browser holds the sound, as in a phone call, the dance goes on in silence, and only one note waits for it.
 
@@ -43,13 +43,15 @@ A count or number of a round is written with its comma, as in "Round 1,470". Cha
 - Asking changes nothing, and a dance that's playing keeps time, since the search runs in a worker. If the worker can't be loaded, as when the network has gone, the page searches by itself, and may pause for a moment. Taking an offer is one step of Undo.
 - The offers go, and a search that's under way shows nothing, when the figures, guests or left feet change, or the number is edited. A change of tune keeps them.
 
-### Undo and its limits
+### Undo, Redo and their limits
 
 - Every change is one step, and so is opening a link in the same tab, whether by Back, Forward or a link from another site. The page's address with no `#` is a link to First Steps.
 - A damaged link or a reload is no step. Nor is a link or a change that leaves just what was showing.
-- The latest 50 steps last through a reload or a visit to another site. Until then there can be 1,000.
+- Redo brings back what the latest Undo replaced, and further Redos go on in order. One Undo takes a Redo back.
+- A change or a link that's a step ends what could be redone. Whatever is no step leaves it.
+- The nearest 50 steps of Undo, and the nearest 50 of Redo, last through a reload or a visit to another site. Until then there can be 1,000 in all.
 - Each tab keeps its own steps, and they may end when it closes.
-- If the browser won't save, Undo works until a reload, and then has no steps. Saved steps that can't be read are dropped.
+- If the browser won't save, Undo and Redo work until a reload, and then have no steps. Saved steps that can't be read are dropped.
 - The router holds the address back for about half a second after some fifty very quick changes. A reload in that moment opens the dance that the address had, and one Undo brings back the latest.
 
 ## The rules that it keeps
@@ -57,7 +59,7 @@ A count or number of a round is written with its comma, as in "Round 1,470". Cha
 1. After every figure, each place holds exactly one dancer.
 2. The left-footed guest affects a figure only from the head.
 3. A homecoming is the first round that ends with all the places and the direction as they were at the start.
-4. Whatever replaced your dance in this tab, one Undo brings it back exactly, with or without a reload in between.
+4. Whatever replaced your dance in this tab, one Undo brings it back exactly, with or without a reload in between. If it was Undo itself, one Redo does, and after any number of Undos as many Redos do, within the limits above.
 5. The dance on the floor is always the one in the forecast and the address.
 6. A dance with figures has a homecoming or a loop, never both. The repeat that's announced is a true one, in places and direction, and no round repeats sooner.
 7. Taking an offer gives just the count that it promised, and no single change comes nearer to the number than the first offer.
@@ -104,9 +106,10 @@ These hold for every size of ring, and for any figures and left feet.
 - In a figure, each guest is sent from where they stand to where that figure leaves them. It counts as reversed just when it begins with the left-footed guest at the head.
 - The places that are worked out for the chart are the same as the search's, in every round, and just the reversed figures are marked.
 
-**Undo** (trail.stet)
-- Once a change of figures, guests, left feet or tune is recorded, one Undo gives back exactly the dance before. Recording the same dance again adds no step.
-- It's only tested that the page records every change and link, that further Undos go further back, and that the steps last through a reload.
+**Undo and Redo** (trail.stet)
+- Once a change of figures, guests, left feet or tune is recorded, one Undo gives back exactly the dance before. Nothing is then left to redo. Recording the same dance again leaves the steps of both as they were.
+- A Redo after an Undo, or an Undo after a Redo, gives back exactly the dance and the steps that there were. So any number of Undos is taken back by as many Redos.
+- It's only tested that the page records every change and link, that its buttons take those steps, that further Undos go further back, and that the steps last through a reload.
 
 **The rest** (tunes.stet, score.stet, sheet.stet, dares.stet and caller.stet)
 - No two guests share a note, except in Twinkle, twinkle. On each beat of a song, the score has the note of the guest in the spotlight, and no other guest's.
@@ -140,8 +143,8 @@ These hold for every size of ring, and for any figures and left feet.
 - That the chart draws a higher note higher and keeps within the staff, for every tune and size of ring.
 - Which notes make up each tune, what the band plays, and that the player sends each beat's notes once and in order.
 - The sound. site/test/sound.mjs records the built page in Chromium, with eight guests and each of the five tunes. It checks the pitch and side of each note in two songs, and that the beats are even, audible and not clipped. It also imitates a browser that holds the audio, and checks that notes don't pile up. Nothing checks that the timbres are pleasant, or tries real speakers.
-- Undo on the page, and that the address holds the dance that's showing. Five drawn sessions of changes, links, Back, Forward and reloads are compared with a plain list of dances. Other tests have two tabs, fifty steps, and storage that's full or damaged.
-- Undo after a visit to another site. site/test/frozen_page.mjs tries that in the built page, where Chromium freezes the page that's left and wakes it at Back.
+- Undo and Redo on the page, and that the address holds the dance that's showing. Six sessions of changes, links, Back, Forward and reloads are compared with plain lists of dances. Other tests have two tabs, fifty steps, and storage that's full or damaged, and check that Redo stamps no dare.
+- Undo and Redo after a visit to another site. site/test/frozen_page.mjs tries that in the built page, where Chromium freezes the page that's left and wakes it at Back.
 - Where a dragged figure lands, links, stamping and saving the dares, and fitting a phone.
 - That a finger can read every tooltip's words, that rounds have their commas, and that each column's name keeps within it, for one to twelve figures at five widths.
 - That Tab reaches every tooltip, and that the forecast and the announcement don't move the buttons below them, at five widths and with the test machine's fonts.

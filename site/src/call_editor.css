@@ -1,5 +1,6 @@
 section { outline: none; }
 h2 { margin-inline-end: auto; }
+.commands { display: flex; flex-wrap: wrap; gap: 0.25rem; }
 
 .figures { display: grid; grid-template-columns: repeat(3, minmax(0, 1fr)); gap: 0.4rem; }
 

@@ -11,16 +11,21 @@ pub view CallEditor() {
   <section class="panel" aria-labelledby="calls-title" tabindex="-1">
     <header>
       <h2 id="calls-title">"Call the figures"</h2>
-      <button class="ghost small" disabled={not caller.can_undo} on.click={caller.undo_change()}>
-        <Icon name={icons.undo_2}/>"Undo"
-      </button>
-      <button
-        class="ghost small"
-        disabled={caller.sheet.calls.is_empty()}
-        on.click={caller.clear_calls()}
-      >
-        <Icon name={icons.eraser}/>"Clear"
-      </button>
+      <div class="commands">
+        <button class="ghost small" disabled={not caller.can_undo} on.click={caller.undo_change()}>
+          <Icon name={icons.undo_2}/>"Undo"
+        </button>
+        <button class="ghost small" disabled={not caller.can_redo} on.click={caller.redo_change()}>
+          <Icon name={icons.redo_2}/>"Redo"
+        </button>
+        <button
+          class="ghost small"
+          disabled={caller.sheet.calls.is_empty()}
+          on.click={caller.clear_calls()}
+        >
+          <Icon name={icons.eraser}/>"Clear"
+        </button>
+      </div>
     </header>
     <div class="figures" role="group" aria-label="Figures to call">
       // A full sheet ignores a call. `disabled` would keep the keyboard from the descriptions too.

@@ -21,6 +21,7 @@ var has_opened_link = false
 
 pub live sheet = @trail.sheet
 pub live can_undo = @trail.can_undo()
+pub live can_redo = @trail.can_redo()
 pub live dance = @sheet.dance()
 pub live homecoming = @dance.homecoming()
 pub live lost_in = if @homecoming is none { @dance.find_loop() } else { none }
@@ -48,6 +49,8 @@ pub fn open(other: Sheet) { change(it => it = other) }
 pub fn take_offer(offer: Offer) { show(offer.taken(@sheet)) }
 
 pub fn undo_change() { publish(@trail.undone()) }
+
+pub fn redo_change() { publish(@trail.redone()) }
 
 fn change(make_change: fn(edit Sheet)) {
   var changed = copy @sheet

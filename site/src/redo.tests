@@ -1,6 +1,6 @@
 // Whatever Undo replaces, Redo brings it back.
-import test_tabs { css, open_tab }
-import ./helpers { SilentSpeaker, forecast }
+import test_tabs { css, open_blank_tab, open_tab, wait }
+import ./helpers { SilentSpeaker, detail, forecast, headline }
 import ./synth { Speaker }
 
 with test_tabs, Speaker = SilentSpeaker {}
@@ -21,4 +21,66 @@ test "one Undo too many is taken back by Redo, even after two reloads" {
   expect tab.address() == "/#12.bells.5" and tab.is_disabled("Redo")
   tab.click("Undo")
   expect tab.address() == six_figures
+}
+
+test "a damaged link leaves what could be redone, and a call ends it" {
+  tab = open_tab("/#8.hill.5.partners.cross.along")
+  tab.click(css(".choice", showing: "Dev"))
+  tab.click("Undo")
+  tab.visit("/#10.bells.nobody.sta")
+  expect tab.is_visible("That link doesn't hold a whole dance.")
+  tab.click("Redo")
+  expect tab.texts(css(".choice[aria-pressed=true] .who")) == ["Dev"]
+  expect forecast(tab) == "Home after 8 rounds"
+  tab.click("Undo")
+  tab.click("Call Head to foot")
+  expect tab.is_disabled("Redo")
+  tab.reload()
+  expect tab.is_disabled("Redo")
+}
+
+test "with full storage, Redo starts the dance again, takes the offers away and stamps no dare" {
+  set_time_limit(2m)
+  tab = open_blank_tab()
+  tab.set_storage_full(true)
+  tab.visit("/#8.hill.nobody.cross")
+  tab.set_frame_rate(10)
+  tab.type("Rounds wanted", "7")
+  tab.click("Ask for offers")
+  wait(100ms)
+  tab.click(css("li:nth-child(2) > .offer"))
+  for button in ["Undo", "Dance", "Ask for offers"] { tab.click(button) }
+
+  wait(2500ms)
+  expect tab.count(css(".offer")) == 5 and headline(tab) == "Cross the circle!"
+  tab.click("Redo")
+  expect tab.address() == "/#8.hill.nobody.cross.cast" and forecast(tab) == "Home after 7 rounds"
+  expect headline(tab) == "The opening melody" and tab.count(css(".offer")) == 0
+  expect tab.is_visible("0 of 6 dares met") and tab.count(css(".toast")) == 0
+  tab.click("Undo")
+  tab.reload()
+  expect tab.is_disabled("Redo")
+}
+
+test "redoing a change of tune keeps the dance's place and its offers" {
+  tab = open_tab("/#8.hill.5.partners.cross.along")
+  tab.type("Tune", "Do re mi")
+  for button in ["Undo", "Round 1", "Ask for offers"] { tab.click(button) }
+
+  wait(100ms)
+  tab.click("Redo")
+  expect tab.address() == "/#8.scale.5.partners.cross.along"
+  expect detail(tab).starts_with("Round 1 ") and tab.count(css(".offer")) == 5
+}
+
+test "each tab has its own Redo" {
+  tab = open_tab("/#8.hill.0.star")
+  for button in ["Call Mirror", "Undo"] { tab.click(button) }
+
+  second = open_tab("/#8.hill.0.star")
+  expect second.is_disabled("Redo")
+  second.click("Clear")
+  tab.reload()
+  tab.click("Redo")
+  expect tab.address() == "/#8.hill.0.star.mirror" and second.address() == "/#8.hill.0"
 }

@@ -1,13 +1,14 @@
 #!/usr/bin/env node
-// Checks Undo across visits to another site, in the built page. A browser freezes the page that's
-// left and wakes it at Back, with what it knew then. A page test can't do this.
+// Checks Undo and Redo across visits to another site, in the built page. A browser freezes the page
+// that's left and wakes it at Back, with what it knew then. A page test can't do this.
 import assert from "node:assert/strict"
 import { setTimeout as sleep } from "node:timers/promises"
 import { close, openBlankTab, otherSite, page } from "./browser/chromium.mjs"
 
 // The address and the first heading, which on the page is the forecast's.
 const showing = `location.href + " " + document.querySelector("h2")?.textContent`
-const undo = `[...document.querySelectorAll("button")].find(it => it.textContent === "Undo")`
+const button = name => `[...document.querySelectorAll("button")].find(it => it.textContent === "${name}")`
+const [undo, redo] = [button("Undo"), button("Redo")]
 
 async function openTab() {
   const run = await openBlankTab()
@@ -50,6 +51,14 @@ try {
   await tab.step("history.back()", second)
   assert.ok(await tab.run("window.isFirstLoad"), "the page was woken, and not loaded again")
   await checkSteps(tab, [first])
+
+  console.log("Coming back with something to redo, by Back and by a link to the same dance")
+  for (const comeBack of ["history.back()", `location.href = "${first.split(" ")[0]}"`]) {
+    await tab.visit(`${otherSite} Another site`)
+    await tab.step(comeBack, first)
+    await tab.step(`${redo}.click()`, second)
+    await checkSteps(tab, [first])
+  }
 
   for (const [distance, reached] of [[2, second], [3, first]]) {
     console.log(`Following a link from the other site, and going back ${distance} pages`)
