@@ -84,3 +84,20 @@ test "each tab has its own Redo" {
   tab.click("Redo")
   expect tab.address() == "/#8.hill.0.star.mirror" and second.address() == "/#8.hill.0"
 }
+
+test "a reload while the address lags behind a burst of Undos leaves what could be redone" {
+  tab = open_tab("/#8.hill.2")
+  saved = `{"links":["8.hill.0"],"undone":["8.hill.1","8.hill.2","8.hill.3"]}`
+  tab.store(:session, "undo", saved, is_heard: false)
+  tab.reload()
+  expect tab.address() == "/#8.hill.2" and tab.is_enabled("Redo")
+  for guest in 1..=3 {
+    tab.click("Redo")
+    expect tab.address() == "/#8.hill.{guest}"
+  }
+
+  // A link ends them, even in a page that was reloaded.
+  tab.click("Undo")
+  tab.visit("/#8.hill.7")
+  expect tab.is_disabled("Redo")
+}
