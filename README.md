@@ -52,7 +52,7 @@ A count or number of a round is written with its comma, as in "Round 1,470". Cha
 - The nearest 50 steps of Undo, and the nearest 50 of Redo, last through a reload or a visit to another site. Until then there can be 1,000 in all.
 - Each tab keeps its own steps, and they may end when it closes.
 - If the browser won't save, Undo and Redo work until a reload, and then have no steps. Saved steps that can't be read are dropped.
-- The router holds the address back for about half a second after some fifty very quick changes. A reload in that moment opens the dance that the address had, and one Undo brings back the latest.
+- The router holds the address back for about half a second after some fifty very quick changes. A reload in that moment opens the dance that the address had, and one Undo brings back the latest. What could be redone still can.
 
 ## The rules that it keeps
 

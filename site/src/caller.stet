@@ -92,15 +92,29 @@ fn open_link() {
   linked: Sheet? = if text.is_empty() { repertoire.first_steps } else { link.decode(text) }
   own = if @has_opened_link { copy @trail } else { Trail(linked else @sheet) }
   var next = tab_storage.take_over() else own
+  is_first_link = not @has_opened_link
   @has_opened_link = true
   if linked is some(found) {
     // The calls keep their ids when the address has only followed a change.
-    if text != link.encode(next.sheet) { next.show(found) }
+    if text != link.encode(next.sheet) {
+      // The address lags after a burst of Undos, and a reload then mustn't lose what they undid.
+      if is_first_link and next.can_redo() and was_reloaded() {
+        next.show_keeping_redo(found)
+      } else {
+        next.show(found)
+      }
+    }
+
     adopt(next)
   } else {
     toasts.show("That link doesn't hold a whole dance.", kind: :warning)
     publish(next)
   }
+}
+
+fn was_reloaded() -> Bool {
+  loads = window.performance.get_entries_by_type("navigation")
+  loads.any(load => load.as<PerformanceNavigationTiming>()?.type is some(:reload))
 }
 
 task open_links {

@@ -34,6 +34,13 @@ pub fn Trail.show(edit self, next: Sheet) {
   @sheet = next
 }
 
+// The same, but Redo keeps the steps that would last through a reload.
+pub fn Trail.show_keeping_redo(edit self, next: Sheet) {
+  undone = @undone_sheets()
+  @show(next)
+  self = @with_undone(undone)
+}
+
 pub fn Trail.undone(take self) -> Trail {
   var Trail { sheet, history } = take self
   history.undo(edit sheet)
