@@ -1,5 +1,5 @@
 import test_tabs { css, open_tab, wait }
-import ./helpers { SilentSpeaker, forecast, headline, sung }
+import ./helpers { SilentSpeaker, forecast, headline, open_phone, sung }
 import ./synth { Speaker }
 
 with test_tabs, Speaker = SilentSpeaker {}
@@ -51,4 +51,22 @@ test "a figure's button stays under the pointer when its call brings an early re
   tab.click("Call Head to foot")
   expect tab.has_text(css(".reprise"), "round 1:")
   expect tab.bounding_box("Call Head to foot") == before
+}
+
+test "two taps on the spot where Undo is take back two calls" {
+  tab = open_phone("/#16.hill.14.mirror.ends.chain")
+  tab.resize(390, 844)
+  for _ in 0..2 { tab.tap("Call Cast off") }
+
+  (main, undo) = (tab.bounding_box(css("main")), tab.bounding_box("Undo"))
+  (x, y) = (undo.x - main.x + undo.width / 2.0, undo.y - main.y + undo.height / 2.0)
+  expect tab.bounding_box(css(".forecast")).y >= 0.0
+  for _ in 0..2 {
+    tab.finger_down(css("main"), x, y)
+    tab.finger_up()
+    wait(1s)
+  }
+
+  expect tab.address() == "/#16.hill.14.mirror.ends.chain"
+  expect forecast(tab) == "Home after 8 rounds"
 }
