@@ -1,4 +1,4 @@
-import test_tabs { css, open_tab, wait }
+import test_tabs { BoundingBox, BrowserTab, css, open_tab, wait }
 import ./helpers { SilentSpeaker, forecast, headline, open_phone, sung }
 import ./synth { Speaker }
 
@@ -69,4 +69,39 @@ test "two taps on the spot where Undo is take back two calls" {
 
   expect tab.address() == "/#16.hill.14.mirror.ends.chain"
   expect forecast(tab) == "Home after 8 rounds"
+}
+
+// Returns where Undo, Redo, Clear and the figures are on the page, however far it's scrolled.
+fn button_places(tab: BrowserTab) -> List<BoundingBox> {
+  top = tab.bounding_box(css("main")).y
+  boxes = tab.bounding_boxes(css(".commands button, .figures button"))
+  boxes.map(box => BoundingBox { ..box, y: (box.y - top).round() })
+}
+
+test "every kind of forecast is shown whole, above buttons that stay put, by touch and by mouse" {
+  set_time_limit(3m)
+  tab = if each(true, false) { open_phone("/") } else { open_tab("/") }
+  for width in [320, 344, 360, 390, 412, 768, 1024] {
+    tab.resize(width, 844)
+    places = button_places(tab)
+    expect places.size == 12
+    for link in [
+      "8.hill.5",
+      "8.hill.5.partners.cross.along",
+      "8.hill.5.partners.cross.along.mirror",
+      "16.hill.14.mirror.ends.chain.cast.cast",
+      "10.hill.2.cross.mirror.along",
+      "8.twinkle.nobody.partners",
+      "16.twinkle.5.cast.corners.partners.cast.cross.cast.corners.partners.corners",
+    ] {
+      tab.visit("/#{link}")
+      expect button_places(tab) == places
+      card = tab.bounding_box(css(".forecast"))
+      for words in tab.bounding_boxes(css(".forecast > *")) {
+        expect card.y <= words.y and words.y + words.height <= card.y + card.height
+      }
+
+      expect not tab.overflows_horizontally(css("html, .forecast, .forecast *"))
+    }
+  }
 }

@@ -45,9 +45,10 @@ async function send(method, params, sessionId) {
 }
 
 // Returns a function that runs an expression in the new tab.
-export async function openBlankTab() {
+export async function openBlankTab({ hasTouch = false } = {}) {
   const { targetId } = await send("Target.createTarget", { url: "about:blank" })
   const { sessionId } = await send("Target.attachToTarget", { targetId, flatten: true })
+  if (hasTouch) await send("Emulation.setTouchEmulationEnabled", { enabled: true }, sessionId)
   const options = { userGesture: true, awaitPromise: true, returnByValue: true }
   return async expression =>
     (await send("Runtime.evaluate", { expression, ...options }, sessionId))?.result.value

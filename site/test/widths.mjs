@@ -1,0 +1,74 @@
+#!/usr/bin/env node
+// Checks that no forecast moves a button or outgrows its card, by touch and by mouse. It tries
+// every width from 320 to 1,000 pixels, and every twentieth from there to 1,920, where the card's
+// own width no longer changes. A page test would take too long over that many.
+import assert from "node:assert/strict"
+import { setTimeout as sleep } from "node:timers/promises"
+import { close, openBlankTab, page } from "./browser/chromium.mjs"
+
+// These have each kind of forecast, with the longest numbers that have been found for it.
+const dances = [
+  "8.hill.5",
+  "8.hill.5.partners.cross.along",
+  "16.bells.1.chain.cast.cross.along.chain.partners.partners.ends.cast.partners.cast.ends",
+  "16.twinkle.1.star.ends.cast.chain.star.star.star",
+  "16.twinkle.11.chain.corners.ends.cross.chain.ends.cast.corners.chain",
+  "16.hill.4.cast.partners.chain.ends.cross.cast.mirror.corners.corners",
+  "16.twinkle.5.cast.corners.partners.cast.cross.cast.corners.partners.corners",
+  "8.hill.1.partners.chain.corners",
+]
+
+// This runs in the browser. It opens the dance in a frame, which can be resized and measured at
+// once, and returns what it finds at each width.
+async function measure(address) {
+  const frame = Object.assign(document.createElement("iframe"), { src: address, height: 844 })
+  document.body.replaceChildren(frame)
+  while (!frame.contentDocument.querySelector(".figures")) await new Promise(requestAnimationFrame)
+  await new Promise(requestAnimationFrame)
+
+  // This saves time, and moves nothing: it hides the drawings' insides and all that's further down.
+  const all = selector => [...frame.contentDocument.querySelectorAll(selector)]
+  for (const it of all("svg > *, .figures ~ *, .desk > :last-child, .desk ~ *")) it.style.display = "none"
+
+  const [buttons, [card], parts] = [".commands button, .figures button", ".forecast", ".forecast *"].map(all)
+  const found = []
+  for (let width = 320; width <= 1920; width += width < 1000 ? 1 : 20) {
+    frame.width = width
+    const places = buttons.map(it => it.getBoundingClientRect()).map(it => [it.x, it.y].map(Math.round))
+    const room = card.getBoundingClientRect()
+    const fits = parts
+      .map(it => it.getBoundingClientRect())
+      .every(it => it.top >= room.top && it.bottom <= room.bottom && it.right <= room.right)
+    found.push({ width, places: places.join(" "), fits })
+  }
+
+  return { found, isTouch: frame.contentWindow.matchMedia("(pointer: coarse)").matches, words: card.innerText }
+}
+
+async function check(hasTouch) {
+  const run = await openBlankTab({ hasTouch })
+  await run(`location.href = "${page}frame"`)
+  for (let tries = 0; tries < 300 && !(await run(`!!document.querySelector("h2")`)); tries++) await sleep(100)
+
+  const [faulty, forecasts] = [new Set(), new Set()]
+  let first
+  for (const dance of dances) {
+    const { found, isTouch, words } = await run(`(${measure})("${page}#${dance}")`)
+    assert.equal(isTouch, hasTouch)
+    forecasts.add(words)
+    first ??= found
+    for (const [i, { width, places, fits }] of found.entries()) {
+      if (!fits || places !== first[i].places) faulty.add(width)
+    }
+  }
+
+  assert.equal(forecasts.size, dances.length, "each dance was opened")
+  console.log(`By ${hasTouch ? "touch" : "mouse"}, ${faulty.size} of ${first.length} widths are faulty`)
+  return [...faulty].join(" ")
+}
+
+try {
+  assert.deepEqual({ touch: await check(true), mouse: await check(false) }, { touch: "", mouse: "" })
+} finally {
+  await close()
+}
