@@ -1,14 +1,23 @@
-/* Its height is steady, so that the figures below don't shift under the pointer. */
-.forecast {
+.room { display: grid; grid-template-columns: minmax(0, 1fr); min-height: 8rem; }
+
+.forecast, .spare {
+  grid-area: 1 / 1;
   display: flex;
   align-items: center;
   gap: 1rem;
-  min-height: 8rem;
   padding: 0.6rem 1.1rem;
+}
+
+/* Its own words have no say in its height, so that the buttons below don't shift under a finger. */
+.forecast {
+  contain: size;
   border-radius: 16px;
   background: linear-gradient(110deg, #ffd98a, #ffb48c);
   color: #33190c;
 }
+
+.spare { visibility: hidden; }
+[data-words]::before { content: attr(data-words); }
 
 .count {
   --size: 3.6rem;
@@ -23,10 +32,5 @@
 .reprise { font-style: italic; font-weight: 600; }
 
 @media (width < 34rem) {
-  .forecast { min-height: 9.25rem; }
   .count { --size: 2.6rem; }
-}
-
-@media (width < 24rem) {
-  .forecast { min-height: 12.25rem; }
 }

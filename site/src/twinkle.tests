@@ -111,17 +111,19 @@ test "the opening melody is announced when it's heard, though other guests sing 
   tab = open_tab("/#8.hill.nobody.partners")
   tab.set_frame_rate(10)
   tab.click("Round 1")
-  expect headline(tab) == "The tune, reshuffled" and tab.count(css(".reprise")) == 0
+  expect headline(tab) == "The tune, reshuffled" and tab.count(css(".forecast .reprise")) == 0
   tab.type("Tune", "Twinkle, twinkle")
   expect headline(tab) == "The right tune, the wrong places" and charted(tab, 1) == charted(tab, 0)
-  expect forecast(tab) == "Home after 2 rounds" and tab.has_text(css(".reprise"), "round 1:")
+  expect forecast(tab) == "Home after 2 rounds"
+    and tab.has_text(css(".forecast .reprise"), "round 1:")
   tab.click("Undo")
-  expect headline(tab) == "The tune, reshuffled" and tab.count(css(".reprise")) == 0
+  expect headline(tab) == "The tune, reshuffled" and tab.count(css(".forecast .reprise")) == 0
 }
 
 test "the right tune from the wrong places isn't a homecoming, however often it comes" {
   tab = open_tab("/#16.twinkle.nobody.star")
-  expect forecast(tab) == "Home after 3 rounds" and tab.has_text(css(".reprise"), "round 1:")
+  expect forecast(tab) == "Home after 3 rounds"
+    and tab.has_text(css(".forecast .reprise"), "round 1:")
   for round in 1..=2 {
     tab.click("Round {round}")
     expect headline(tab) == "The right tune, the wrong places"
@@ -148,7 +150,7 @@ test "The Wandering Star is the last ready-made dance, and its song is back only
   tab.click("The Wandering Star")
   expect tab.address() == "/#16.twinkle.nobody.along" and forecast(tab) == "Home after 8 rounds"
   expect charted(tab, 2) == "D4 D4 C4 C4 C4 C4 G4 G4 A4 A4 G4 G4 F4 F4 E4 E4"
-  expect tab.count(css(".reprise")) == 0 and tab.is_visible("0 of 6 dares met")
+  expect tab.count(css(".forecast .reprise")) == 0 and tab.is_visible("0 of 6 dares met")
 
   tones = tab.bounding_boxes(css("[data-round='0'] .tone"))
   (ada, cleo, elsa, ivo) = (tones[0], tones[2], tones[4], tones[8])
