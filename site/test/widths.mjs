@@ -18,9 +18,13 @@ const dances = [
   "8.hill.1.partners.chain.corners",
 ]
 
+// A change of dance also replaces the line under the floor. It would take hours of dancing to reach
+// that line's longest wording, so it's written in.
+const longestDetail = "Round 2,929, same as round 1,000 · 16 of 16 in place · spotlight counterclockwise"
+
 // This runs in the browser. It opens the dance in a frame, which can be resized and measured at
 // once, and returns what it finds at each width.
-async function measure(address) {
+async function measure(address, detail) {
   const frame = Object.assign(document.createElement("iframe"), { src: address, height: 844 })
   document.body.replaceChildren(frame)
   while (!frame.contentDocument.querySelector(".figures")) await new Promise(requestAnimationFrame)
@@ -30,16 +34,17 @@ async function measure(address) {
   const all = selector => [...frame.contentDocument.querySelectorAll(selector)]
   for (const it of all("svg > *, .figures ~ *, .desk > :last-child, .desk ~ *")) it.style.display = "none"
 
+  if (detail) all(".detail")[0].textContent = detail
   const [buttons, [card], parts] = [".commands button, .figures button", ".forecast", ".forecast *"].map(all)
   const found = []
   for (let width = 320; width <= 1920; width += width < 1000 ? 1 : 20) {
     frame.width = width
-    const places = buttons.map(it => it.getBoundingClientRect()).map(it => [it.x, it.y].map(Math.round))
+    const places = buttons.map(it => it.getBoundingClientRect()).flatMap(it => [it.x, it.y])
     const room = card.getBoundingClientRect()
     const fits = parts
       .map(it => it.getBoundingClientRect())
       .every(it => it.top >= room.top && it.bottom <= room.bottom && it.right <= room.right)
-    found.push({ width, places: places.join(" "), fits })
+    found.push({ width, places, fits })
   }
 
   return { found, isTouch: frame.contentWindow.matchMedia("(pointer: coarse)").matches, words: card.innerText }
@@ -53,12 +58,13 @@ async function check(hasTouch) {
   const [faulty, forecasts] = [new Set(), new Set()]
   let first
   for (const dance of dances) {
-    const { found, isTouch, words } = await run(`(${measure})("${page}#${dance}")`)
+    const detail = dance === dances.at(-1) ? longestDetail : ""
+    const { found, isTouch, words } = await run(`(${measure})("${page}#${dance}", "${detail}")`)
     assert.equal(isTouch, hasTouch)
     forecasts.add(words)
     first ??= found
     for (const [i, { width, places, fits }] of found.entries()) {
-      if (!fits || places !== first[i].places) faulty.add(width)
+      if (!fits || places.some((it, j) => Math.abs(it - first[i].places[j]) >= 0.5)) faulty.add(width)
     }
   }
 
