@@ -9,6 +9,7 @@
 .stumble { color: var(--left-feet); }
 .detail { color: var(--muted-foreground); font-size: min(1em, 3.4cqw); }
 
-@container (width < 36rem) {
+/* This is in em, since a touch screen has larger text. */
+@container (width < 41.2em) {
   .detail { min-height: 2lh; }
 }
