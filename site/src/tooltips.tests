@@ -1,5 +1,5 @@
 // A tooltip shows a figure's description, and never takes a click.
-import test_tabs { BoundingBox, BrowserTab, css, open_tab, wait }
+import test_tabs { BrowserTab, css, open_tab, wait }
 import ./figures { Figure }
 
 with test_tabs
@@ -43,3 +43,46 @@ test "after resting on a figure, one click works on whatever is below it" {
     }
   }
 }
+
+const controls = ":is(button, summary, input, select, a):not(:disabled)"
+
+// Brings up the tooltip of each element that has one, and points at each control that it lies over.
+test "the mouse reaches every control that a tooltip lies over" {
+  set_time_limit(3m)
+  (width, height) = each((1366, 768), (1366, 460), (360, 640))
+  tab = open_tab("/")
+  tab.resize(width, height)
+  tab.click("Call Mirror")
+  var untried = "[data-tip]", covered = 0
+  while tab.count(css(untried)) > 0 {
+    owner = css("{untried}:nth-child(1 of {untried})")
+    tip = tab.attribute(owner, "data-tip") else panic("it has one")
+    show_tip(tab, owner)
+    expect tab.texts(tooltip) == [tip]
+    box = tab.bounding_box(tooltip)
+    for control in tab.bounding_boxes(css(controls)).filter(it => it.overlaps(box)) {
+      show_tip(tab, owner)
+      move_to(
+        tab,
+        middle(max(box.x, control.x), min(box.x + box.width, control.x + control.width)),
+        middle(max(box.y, control.y), min(box.y + box.height, control.y + control.height)),
+      )
+
+      expect tab.bounding_boxes(css("{controls}:hover")) == [control]
+      covered += 1
+    }
+
+    untried.add(":not([data-tip=\"{tip}\"])")
+  }
+
+  expect covered > 0
+}
+
+fn show_tip(tab: BrowserTab, owner: Str) {
+  tab.hover(css("#calls-title"))
+  wait(500ms)
+  tab.hover(owner)
+  wait(500ms)
+}
+
+fn middle(low: F64, high: F64) -> F64 { (low + high) / 2.0 }
