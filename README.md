@@ -65,6 +65,7 @@ A count or number of a round is written with its comma, as in "Round 1,470". Cha
 7. Taking an offer gives just the count that it promised, and no single change comes nearer to the number than the first offer.
 8. Each guest sings the note that's written on them, in every round and for every size of ring.
 9. A change of forecast never moves a button. Its card is always as tall as the longest forecast needs.
+10. A tooltip never takes a click. The mouse goes through it, to whatever it lies over.
 
 The brief left some things open, and the owner has settled them.
 
@@ -148,7 +149,7 @@ These hold for every size of ring, and for any figures and left feet.
 - Undo and Redo after a visit to another site. site/test/frozen_page.mjs tries that in the built page, where Chromium freezes the page that's left and wakes it at Back.
 - Where a dragged figure lands, links, stamping and saving the dares, and fitting a phone.
 - That a finger can read every tooltip's words, that rounds have their commas, and that each column's name keeps within it, for one to twelve figures at five widths.
-- That Tab reaches every tooltip.
+- That Tab reaches every tooltip, and that the mouse reaches every control that one lies over, in three sizes of window.
 - That the forecast and the announcement don't move the buttons below them, and that no forecast is cut off, with the test machine's fonts. site/test/widths.mjs tries eight forecasts by touch and by mouse, at every width from 320 to 1,000 and every twentieth from there to 1,920.
 
 ## Stet's parts

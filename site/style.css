@@ -46,3 +46,6 @@ h2, p { margin: 0; }
   align-items: center;
   gap: 0.2rem 0.75rem;
 }
+
+/* A tooltip lies over other controls, so the mouse goes through it. */
+.tip { pointer-events: none; }

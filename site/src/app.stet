@@ -38,7 +38,7 @@ view Page() {
     <WayHome/>
     <Chart/>
     <DanceCard/>
-    <Tooltips/>
+    <Tooltips popup_class="tip"/>
     <ToastList/>
   </main>
 }

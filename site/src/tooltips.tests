@@ -52,6 +52,7 @@ test "the mouse reaches every control that a tooltip lies over" {
   (width, height) = each((1366, 768), (1366, 460), (360, 640))
   tab = open_tab("/")
   tab.resize(width, height)
+  tab.set_frame_rate(10)
   tab.click("Call Mirror")
   var untried = "[data-tip]", covered = 0
   while tab.count(css(untried)) > 0 {
@@ -78,11 +79,12 @@ test "the mouse reaches every control that a tooltip lies over" {
   expect covered > 0
 }
 
+// The first visit may scroll the page, and scrolling hides a tooltip.
 fn show_tip(tab: BrowserTab, owner: Str) {
-  tab.hover(css("#calls-title"))
-  wait(500ms)
-  tab.hover(owner)
-  wait(500ms)
+  for target in [owner, css("#calls-title"), owner] {
+    tab.hover(target)
+    wait(400ms)
+  }
 }
 
 fn middle(low: F64, high: F64) -> F64 { (low + high) / 2.0 }
