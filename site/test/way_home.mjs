@@ -42,9 +42,9 @@ async function askAbout(dance, isOffline) {
   for (let tries = 0; tries < 300 && !(await run(isReady)); tries++) await sleep(100)
   await run(`document.querySelector(".play").click()`)
   await sleep(1000)
-  network.isDown = isOffline
+  if (isOffline) network.fault = response => response.destroy()
   const answer = await run(`(${ask})()`)
-  network.isDown = false
+  network.fault = null
   console.log(`${answer.time.toFixed()} ms, and at most ${answer.longestGap.toFixed()} ms between frames`)
   assert.ok(answer.time < 5000, "the answer comes within five seconds")
   assert.deepEqual(answer.play, ["Pause"])

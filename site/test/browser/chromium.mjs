@@ -7,12 +7,15 @@ import { tmpdir } from "node:os"
 import { extname, join } from "node:path"
 
 const types = { ".html": "text/html", ".js": "text/javascript", ".css": "text/css" }
-export const network = { isDown: false }
+
+// A script can set `fault` to a function, which then gets each response and the body it should have.
+export const network = { fault: null }
 const server = createServer((request, response) => {
-  if (network.isDown) return response.destroy()
   const file = join(process.env.SITE, request.url === "/" ? "index.html" : request.url)
   response.setHeader("content-type", types[extname(file)] ?? "text/html")
-  response.end(existsSync(file) ? readFileSync(file) : "<h2>Another site</h2>")
+  const body = existsSync(file) ? readFileSync(file) : "<h2>Another site</h2>"
+  if (network.fault) network.fault(response, body)
+  else response.end(body)
 })
 await once(server.listen(0, "127.0.0.1"), "listening")
 export const page = `http://127.0.0.1:${server.address().port}/`
@@ -59,4 +62,5 @@ export async function close() {
   await closed
   rmSync(profile, { recursive: true, force: true, maxRetries: 10 })
   server.close()
+  server.closeAllConnections()
 }

@@ -1,0 +1,73 @@
+#!/usr/bin/env node
+// Asks for offers in the built page, on a network that goes bad once the page has loaded. A page
+// test can't do this, since it never fetches the worker's script.
+import assert from "node:assert/strict"
+import { setTimeout as sleep } from "node:timers/promises"
+import { close, network, openBlankTab, page } from "./browser/chromium.mjs"
+
+const usualOffers = [
+  "Replace figure 3 with Swap corners 8 rounds",
+  "Replace figure 3 with Head to foot 8 rounds",
+  "Replace figure 4 with Cast off 8 rounds",
+  "Remove figure 3 4 rounds",
+  "Remove figure 4 4 rounds",
+]
+
+const ask = `document.querySelector("form button").click()`
+const pickDev = `document.querySelectorAll(".choice")[4].click()`
+const offers = `[...document.querySelectorAll(".offer")].map(it => it.textContent)`
+const screen = `location.href + performance.timeOrigin + document.body.innerText`
+
+// This has what's needed to finish each response that's being held.
+const held = []
+const stall = (response, body) => held.push(() => response.end(body))
+
+async function openDance(fault) {
+  const run = await openBlankTab()
+  await run(`location.href = "${page}#8.hill.5.partners.cross.along.mirror"`)
+  const isReady = `document.readyState === "complete" && !!document.querySelector("form button")`
+  for (let tries = 0; tries < 300 && !(await run(isReady)); tries++) await sleep(100)
+  network.fault = fault
+  return run
+}
+
+// Returns the offers that show within five seconds of asking.
+async function askAndWait(run) {
+  const start = performance.now()
+  await run(ask)
+  while (performance.now() - start < 5000) {
+    const found = await run(offers)
+    if (found.length > 0) return found
+    await sleep(100)
+  }
+
+  return []
+}
+
+async function recover(run) {
+  const before = await run(screen)
+  network.fault = null
+  for (const finish of held.splice(0)) finish()
+  await sleep(1000)
+  assert.equal(await run(screen), before, "nothing changes when the network recovers")
+}
+
+try {
+  console.log("Asking twice on a stalled network")
+  let run = await openDance(stall)
+  assert.deepEqual(await askAndWait(run), usualOffers)
+  assert.ok(held.length > 0, "the page met the stall")
+  await run(pickDev)
+  assert.equal((await askAndWait(run))[0], "Remove figure 4 8 rounds")
+  await recover(run)
+
+  console.log("Changing the dance while the question waits")
+  run = await openDance(stall)
+  await run(ask)
+  await run(pickDev)
+  await sleep(10_000)
+  await recover(run)
+  assert.deepEqual(await run(offers), [])
+} finally {
+  await close()
+}
