@@ -22,6 +22,20 @@ const screen = `location.href + performance.timeOrigin + document.body.innerText
 const held = []
 const stall = (response, body) => held.push(() => response.end(body))
 
+// These are the other things that a network can do with a request.
+const faults = {
+  "stops halfway": (response, body) => {
+    response.write(body.slice(0, 100))
+    held.push(() => response.end(body.slice(100)))
+  },
+  "breaks off halfway": (response, body) => response.write(body.slice(0, 100), () => response.destroy()),
+  "answers after a second": (response, body) => setTimeout(() => response.end(body), 1000),
+  "answers after two seconds": (response, body) => setTimeout(() => response.end(body), 2000),
+  "refuses after six seconds": response => setTimeout(() => response.destroy(), 6000).unref(),
+  "answers with a sign-in page": response => response.setHeader("content-type", "text/html").end("<p>"),
+  "answers with an empty script": response => response.end(),
+}
+
 async function openDance(fault) {
   const run = await openBlankTab()
   await run(`location.href = "${page}#8.hill.5.partners.cross.along.mirror"`)
@@ -31,13 +45,14 @@ async function openDance(fault) {
   return run
 }
 
-// Returns the offers that show within five seconds of asking.
-async function askAndWait(run) {
+// Returns the offers that show within five seconds of first asking.
+async function askAndWait(run, { isImpatient = false } = {}) {
   const start = performance.now()
   await run(ask)
   while (performance.now() - start < 5000) {
     const found = await run(offers)
     if (found.length > 0) return found
+    if (isImpatient) await run(ask)
     await sleep(100)
   }
 
@@ -60,6 +75,18 @@ try {
   await run(pickDev)
   assert.equal((await askAndWait(run))[0], "Remove figure 4 8 rounds")
   await recover(run)
+
+  console.log("Asking again and again")
+  run = await openDance(stall)
+  assert.deepEqual(await askAndWait(run, { isImpatient: true }), usualOffers)
+  await recover(run)
+
+  for (const [name, fault] of Object.entries(faults)) {
+    console.log(`Asking on a network that ${name}`)
+    run = await openDance(fault)
+    assert.deepEqual(await askAndWait(run), usualOffers)
+    await recover(run)
+  }
 
   console.log("Changing the dance while the question waits")
   run = await openDance(stall)
