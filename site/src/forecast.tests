@@ -6,7 +6,8 @@ with test_tabs, Speaker = SilentSpeaker {}
 
 test "a mirrored ring sings the opening melody early, and that isn't called a homecoming" {
   tab = open_tab("/#8.scale.7.cast.mirror.cast.ends")
-  expect forecast(tab) == "Home after 10 rounds" and tab.has_text(css(".forecast .reprise"), "round 1:")
+  expect forecast(tab) == "Home after 10 rounds"
+    and tab.has_text(css(".forecast .reprise"), "round 1:")
   expect tab.texts(css(".choice strong")).join(" ") == "8 ∞ 10 ∞ ∞ ∞ ∞ ∞ 10"
   tab.click("Round 1")
   expect headline(tab) == "The right tune, the wrong places"
@@ -18,7 +19,8 @@ test "a mirrored ring sings the opening melody early, and that isn't called a ho
 
 test "a ring that never gets home can still bring back the opening melody" {
   tab = open_tab("/#8.scale.2.partners.star.cast.ends.cast")
-  expect forecast(tab) == "This ring never gets home" and tab.has_text(css(".forecast .reprise"), "round 9:")
+  expect forecast(tab) == "This ring never gets home"
+    and tab.has_text(css(".forecast .reprise"), "round 9:")
 }
 
 test "a ring that never gets home is told its first repeat, and the rounds of its loop" {
