@@ -40,7 +40,7 @@ A count or number of a round is written with its comma, as in "Round 1,470". Cha
 - The number of rounds starts at 8, and is a whole number from 1 to 9,999, with or without its comma. Spaces round it are ignored, and so are leading zeros when it has no comma. Anything else gets a message and no offers. It stays as the dance changes, and is no part of a link or of Undo, so a reload sets it back to 8.
 - An offer removes a figure, replaces one with another, or adds one anywhere. It leaves one to twelve figures, keeps the guests, left feet and tune, and gets home.
 - The count nearest to the number is best. Ties go to fewer rounds; then to removing, replacing and adding; then to the earlier position; then to the order of the figures' buttons. Changes that give the same figures are one offer, named for the first of them.
-- Asking changes nothing, and a dance that's playing keeps time, since the search runs in a worker. If the worker can't be loaded, as when the network has gone, the page searches by itself, and may pause for a moment. Taking an offer is one step of Undo.
+- Asking changes nothing, and a dance that's playing keeps time, since the search runs in a worker. If the worker can't be loaded or hasn't answered in two seconds, as on a weak signal, the page searches by itself, and may pause for a moment. Asking the same again doesn't start over. Taking an offer is one step of Undo.
 - The offers go, and a search that's under way shows nothing, when the figures, guests or left feet change, or the number is edited. A change of tune keeps them.
 
 ### Undo, Redo and their limits
@@ -66,6 +66,7 @@ A count or number of a round is written with its comma, as in "Round 1,470". Cha
 8. Each guest sings the note that's written on them, in every round and for every size of ring.
 9. A change of forecast never moves a button. Its card is always as tall as the longest forecast needs.
 10. A tooltip never takes a click. The mouse goes through it, to whatever it lies over.
+11. Asking for offers gets its answer within five seconds, whatever the network does, unless you change the dance or the number first.
 
 The brief left some things open, and the owner has settled them.
 
@@ -138,7 +139,7 @@ These hold for every size of ring, and for any figures and left feet.
 - That the dance on the floor is the one in the forecast. That's checked after every event of every page test, and the tests make each kind of change in mid-dance.
 - That the offers which show are for the dance in the forecast, which is likewise checked after every event. The tests make each kind of change, both during a search and after it.
 - The loop's words, its marks and the chart's end, and that the chart follows a dance past that end.
-- Reading the number, that an offer is one step of Undo and stamps no dare, that a new tune keeps the offers, and asking by keyboard and by touch. site/test/way_home.mjs checks that the built page answers within five seconds while it dances, from a worker, and also with no network.
+- Reading the number, that an offer is one step of Undo and stamps no dare, that a new tune keeps the offers, and asking by keyboard and by touch. site/test/way_home.mjs checks that the built page answers within five seconds while it dances, from a worker, and also with no network. site/test/weak_signal.mjs does so for a network that stalls, breaks off, is late or sends the wrong thing, and checks that its recovery changes nothing.
 - That a Mirror's dancers keep clear of each other, at 200 moments of it, both ways and for every size of ring. Its pairs take turns to cross.
 - That the floor, the beam, the chart and the counts show those rings. The floor and the beam are read back for every size of ring, and the chart for every page of a 60-round dance. They're compared with a plain model in plain.tests, which shares no code with the page. The search, the loop and the offers are compared with it too.
 - That each guest wears the note that they sing. For Twinkle, twinkle that's read back on every beat of a dance with stumbles, in every size of ring.

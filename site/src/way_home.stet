@@ -7,6 +7,9 @@ import ./offers { Offer }
 
 type Answer = unasked | bad_number | searching | found(Dance, List<Offer>)
 
+// This leaves the page three of its five seconds to search by itself.
+const longest_wait_for_worker = 2s
+
 var typed = "8"
 var answer = Answer.unasked
 
@@ -14,8 +17,11 @@ var answer = Answer.unasked
 tested claim if @answer is :found(asked_about, _) { asked_about == caller.dance }
 
 action ask() {
-  restart if running
+  // Any change withdraws the search and its offers, so those that are left are for this same
+  // question. Starting again would only put off the answer.
+  skip if running
 
+  if @answer is :found(_, _) { return }
   wanted = offers.read_wanted(@typed) else {
     @answer = :bad_number
     return
@@ -24,9 +30,15 @@ action ask() {
   // On the page's own thread, a long search would hold up the music and the buttons.
   dance = caller.dance
   @answer = :searching
-  found = await worker.run(() => offers.best_offers(dance, wanted))
+  found = await race(
+    () => await worker.run(() => offers.best_offers(dance, wanted)),
+    () => {
+      await sleep(longest_wait_for_worker)
+      none
+    },
+  )
 
-  // A worker can't be loaded without a network, and a short pause is better than no answer.
+  // The worker's script may never arrive, and a short pause is better than no answer.
   @answer = :found(dance, found else offers.best_offers(dance, wanted))
 }
 

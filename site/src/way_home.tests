@@ -168,6 +168,14 @@ test "only the latest of several quick questions is answered" {
   expect offered(tab).first() == "Add Star of three as figure 1 3 rounds"
 }
 
+test "asking again leaves the offers that are showing" {
+  tab = open_tab(lost_dance)
+  ask_for(tab, "8")
+  before = offered(tab)
+  tab.click("Ask for offers")
+  expect before.size == 5 and offered(tab) == before
+}
+
 test "the keyboard can ask and take an offer, and keeps its place" {
   tab = open_tab("/#8.hill.nobody.cross")
   tab.type(field, "7")
