@@ -31,17 +31,24 @@ const faults = {
   "breaks off halfway": (response, body) => response.write(body.slice(0, 100), () => response.destroy()),
   "answers after a second": (response, body) => setTimeout(() => response.end(body), 1000),
   "answers after two seconds": (response, body) => setTimeout(() => response.end(body), 2000),
-  "refuses after six seconds": response => setTimeout(() => response.destroy(), 6000).unref(),
+  "stalls, and refuses in the end": response => held.push(() => response.destroy()),
   "answers with a sign-in page": response => response.setHeader("content-type", "text/html").end("<p>"),
   "answers with an empty script": response => response.end(),
 }
+
+let hasMetFault
 
 async function openDance(fault) {
   const run = await openBlankTab()
   await run(`location.href = "${page}#8.hill.5.partners.cross.along.mirror"`)
   const isReady = `document.readyState === "complete" && !!document.querySelector("form button")`
   for (let tries = 0; tries < 300 && !(await run(isReady)); tries++) await sleep(100)
-  network.fault = fault
+  hasMetFault = false
+  network.fault = (response, body) => {
+    hasMetFault ||= response.req.url.endsWith(".js")
+    fault(response, body)
+  }
+
   return run
 }
 
@@ -60,6 +67,7 @@ async function askAndWait(run, { isImpatient = false } = {}) {
 }
 
 async function recover(run) {
+  assert.ok(hasMetFault, "the worker's script was asked for")
   const before = await run(screen)
   network.fault = null
   for (const finish of held.splice(0)) finish()
@@ -71,7 +79,6 @@ try {
   console.log("Asking twice on a stalled network")
   let run = await openDance(stall)
   assert.deepEqual(await askAndWait(run), usualOffers)
-  assert.ok(held.length > 0, "the page met the stall")
   await run(pickDev)
   assert.equal((await askAndWait(run))[0], "Remove figure 4 8 rounds")
   await recover(run)
@@ -91,6 +98,7 @@ try {
   console.log("Changing the dance while the question waits")
   run = await openDance(stall)
   await run(ask)
+  await sleep(300)
   await run(pickDev)
   await sleep(10_000)
   await recover(run)
