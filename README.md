@@ -139,7 +139,7 @@ These hold for every size of ring, and for any figures and left feet.
 - That the dance on the floor is the one in the forecast. That's checked after every event of every page test, and the tests make each kind of change in mid-dance.
 - That the offers which show are for the dance in the forecast, which is likewise checked after every event. The tests make each kind of change, both during a search and after it.
 - The loop's words, its marks and the chart's end, and that the chart follows a dance past that end.
-- Reading the number, that an offer is one step of Undo and stamps no dare, that a new tune keeps the offers, and asking by keyboard and by touch. site/test/way_home.mjs checks that the built page answers within five seconds while it dances, from a worker, and also with no network. site/test/weak_signal.mjs does so for a network that stalls, breaks off, is late or sends the wrong thing, and checks that its recovery changes nothing.
+- Reading the number, that an offer is one step of Undo and stamps no dare, that a new tune keeps the offers, and asking by keyboard and by touch. site/test/way_home.mjs checks that the built page answers within five seconds while it dances, from a worker, and also with no network. site/test/weak_signal.mjs checks the five seconds on a network that stalls, breaks off, is late or sends the wrong thing, and that its recovery changes nothing.
 - That a Mirror's dancers keep clear of each other, at 200 moments of it, both ways and for every size of ring. Its pairs take turns to cross.
 - That the floor, the beam, the chart and the counts show those rings. The floor and the beam are read back for every size of ring, and the chart for every page of a 60-round dance. They're compared with a plain model in plain.tests, which shares no code with the page. The search, the loop and the offers are compared with it too.
 - That each guest wears the note that they sing. For Twinkle, twinkle that's read back on every beat of a dance with stumbles, in every size of ring.
