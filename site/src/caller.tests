@@ -1,5 +1,5 @@
 import test_tabs { BrowserTab, becomes_true, css, open_blank_tab, open_tab }
-import ./helpers { SilentSpeaker, called, detail, forecast, headline }
+import ./helpers { SilentSpeaker, called, detail, forecast, headline, left_footed }
 import ./synth { Speaker }
 
 with test_tabs, Speaker = SilentSpeaker {}
@@ -96,7 +96,7 @@ test "each tab keeps its own steps" {
   before = second.screen()
   tab.reload()
   tab.click("Undo")
-  expect tab.texts(css(".choice[aria-pressed=true] .who")) == ["Finn"]
+  expect left_footed(tab) == "Finn"
   expect forecast(tab) == "Home after 4 rounds" and tab.is_disabled("Undo")
   expect second.screen() == before
 }

@@ -1,4 +1,5 @@
 import test_tabs { css, open_tab }
+import ./helpers { stamped }
 
 with test_tabs
 
@@ -7,7 +8,7 @@ test "a dare is stamped once, and stays stamped after a reload" {
   for size in ["14", "12", "14", "8"] { tab.type("Guests", size) }
   expect tab.count(css(".toast")) == 1
   tab.reload()
-  expect tab.texts(css(".stamped strong")) == ["Lucky seven"] and tab.is_visible("1 of 6 dares met")
+  expect stamped(tab) == ["Lucky seven"] and tab.is_visible("1 of 6 dares met")
 }
 
 test "somebody else's link earns no stamp, even with a new tune" {

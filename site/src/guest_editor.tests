@@ -1,5 +1,5 @@
 import test_tabs { css, open_tab, wait }
-import ./helpers { SilentSpeaker, forecast, headline, sung }
+import ./helpers { SilentSpeaker, forecast, headline, left_footed, sung }
 import ./synth { Speaker }
 
 with test_tabs, Speaker = SilentSpeaker {}
@@ -9,7 +9,7 @@ test "each guest's button says what their left feet would do, and gives them the
   expect tab.texts(css(".choice strong")).join(" ") == "4 8 ∞ ∞ 8 8 4 4 8"
   tab.click(css(".choice", showing: "Dev"))
   expect forecast(tab) == "Home after 8 rounds"
-  expect tab.texts(css(".choice[aria-pressed=true] .who")) == ["Dev"]
+  expect left_footed(tab) == "Dev"
   expect tab.texts(css(".guest:has(.party-hat) .name")) == ["Dev"]
   tab.click(css(".choice", showing: "Nobody"))
   expect tab.count(css(".party-hat")) == 0
@@ -25,7 +25,7 @@ test "shrinking the ring in mid-dance sends a left-footed latecomer away" {
   tab.type("Guests", "8")
   wait(1s)
   expect tab.count(css(".guest")) == 8
-  expect tab.texts(css(".choice[aria-pressed=true] .who")) == ["Nobody"]
+  expect left_footed(tab) == "Nobody"
 }
 
 test "a new tune changes the notes without interrupting the dance" {

@@ -1,4 +1,4 @@
-import test_tabs { BrowserTab, css, open_blank_tab }
+import test_tabs { BrowserTab, css, open_blank_tab, wait }
 import ./score { Sound }
 import ./synth { Speaker }
 import ./tunes
@@ -34,6 +34,25 @@ pub fn sung() -> Text {
 
 pub fn called(tab: BrowserTab) -> List<Text> { tab.texts(css(".call")) }
 pub fn forecast(tab: BrowserTab) -> Text { tab.texts(css(".forecast h2")).join("") }
+
+// Returns the name on the guest's button that's pressed, or "Nobody".
+pub fn left_footed(tab: BrowserTab) -> Text {
+  tab.texts(css(".choice[aria-pressed=true] .who")).join(" ")
+}
+
+pub fn stamped(tab: BrowserTab) -> List<Text> { tab.texts(css(".stamped strong")) }
+
+// Asks for offers, and waits for the answer.
+pub fn ask_for(tab: BrowserTab, number: Str) {
+  tab.type("Rounds wanted", number)
+  tab.click("Ask for offers")
+  wait(100ms)
+}
+
+pub fn offered(tab: BrowserTab) -> List<Text> { tab.texts(css(".offer")) }
+
+// The best offer's place is 1.
+pub fn offer(place: Int) -> Text { css("li:nth-child({place}) > .offer") }
 
 pub fn open_phone(address: Str) -> BrowserTab {
   tab = open_blank_tab()

@@ -1,6 +1,6 @@
 // Whatever Undo replaces, Redo brings it back.
 import test_tabs { css, open_blank_tab, open_tab, wait }
-import ./helpers { SilentSpeaker, detail, forecast, headline }
+import ./helpers { SilentSpeaker, ask_for, detail, forecast, headline, left_footed, offer, offered }
 import ./synth { Speaker }
 
 with test_tabs, Speaker = SilentSpeaker {}
@@ -30,7 +30,7 @@ test "a damaged link leaves what could be redone, and a call ends it" {
   tab.visit("/#10.bells.nobody.sta")
   expect tab.is_visible("That link doesn't hold a whole dance.")
   tab.click("Redo")
-  expect tab.texts(css(".choice[aria-pressed=true] .who")) == ["Dev"]
+  expect left_footed(tab) == "Dev"
   expect forecast(tab) == "Home after 8 rounds"
   tab.click("Undo")
   tab.click("Call Head to foot")
@@ -45,17 +45,16 @@ test "with full storage, Redo starts the dance again, takes the offers away and 
   tab.set_storage_full(true)
   tab.visit("/#8.hill.nobody.cross")
   tab.set_frame_rate(10)
-  tab.type("Rounds wanted", "7")
-  tab.click("Ask for offers")
-  wait(100ms)
-  tab.click(css("li:nth-child(2) > .offer"))
-  for button in ["Undo", "Dance", "Ask for offers"] { tab.click(button) }
+  ask_for(tab, "7")
+  tab.click(offer(2))
+  for button in ["Undo", "Dance"] { tab.click(button) }
 
-  wait(2500ms)
-  expect tab.count(css(".offer")) == 5 and headline(tab) == "Cross the circle!"
+  ask_for(tab, "7")
+  wait(2400ms)
+  expect offered(tab).size == 5 and headline(tab) == "Cross the circle!"
   tab.click("Redo")
   expect tab.address() == "/#8.hill.nobody.cross.cast" and forecast(tab) == "Home after 7 rounds"
-  expect headline(tab) == "The opening melody" and tab.count(css(".offer")) == 0
+  expect headline(tab) == "The opening melody" and offered(tab).is_empty()
   expect tab.is_visible("0 of 6 dares met") and tab.count(css(".toast")) == 0
   tab.click("Undo")
   tab.reload()
@@ -65,12 +64,12 @@ test "with full storage, Redo starts the dance again, takes the offers away and 
 test "redoing a change of tune keeps the dance's place and its offers" {
   tab = open_tab("/#8.hill.5.partners.cross.along")
   tab.type("Tune", "Do re mi")
-  for button in ["Undo", "Round 1", "Ask for offers"] { tab.click(button) }
+  for button in ["Undo", "Round 1"] { tab.click(button) }
 
-  wait(100ms)
+  ask_for(tab, "8")
   tab.click("Redo")
   expect tab.address() == "/#8.scale.5.partners.cross.along"
-  expect detail(tab).starts_with("Round 1 ") and tab.count(css(".offer")) == 5
+  expect detail(tab).starts_with("Round 1 ") and offered(tab).size == 5
 }
 
 test "each tab has its own Redo" {

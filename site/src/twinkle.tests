@@ -2,7 +2,9 @@
 import test_tabs { BrowserTab, css, open_tab, role, wait }
 import ./dance { Dance }
 import ./figures { RingSize }
-import ./helpers { SilentSpeaker, detail, forecast, headline, heard, sung }
+import ./helpers {
+  SilentSpeaker, ask_for, detail, forecast, headline, heard, offer, offered, stamped, sung,
+}
 import ./plain
 import ./synth { Speaker }
 import ./tunes
@@ -71,17 +73,16 @@ test "choosing it in the middle of a round keeps the dance going, and the offers
   tab = open_tab("/#8.hill.5.partners.cross.along.mirror")
   tab.set_frame_rate(10)
   tab.click("Dance")
-  tab.type("Rounds wanted", "8")
-  tab.click("Ask for offers")
-  wait(3500ms)
-  offers = tab.texts(css(".offer"))
+  ask_for(tab, "8")
+  wait(3400ms)
+  offers = offered(tab)
   playhead = tab.attribute(css(".playhead"), "x")
   tab.type("Tune", "Twinkle, twinkle")
   expect headline(tab) == "Cross the circle!" and tab.attribute(css(".playhead"), "x") == playhead
   wait(4500ms)
   expect sung() == "C4 E4 G4 B4 C5 A4 F4 D4 A4 G4 G4 C4 C4 G4 G4 A4"
-  expect offers.size == 5 and tab.texts(css(".offer")) == offers
-  tab.click(css("li:nth-child(3) > .offer"))
+  expect offers.size == 5 and offered(tab) == offers
+  tab.click(offer(3))
   expect tab.address() == "/#8.twinkle.5.partners.cross.along.cast"
   expect forecast(tab) == "Home after 8 rounds"
 }
@@ -139,7 +140,7 @@ test "a figure that brings it back from the wrong places earns a stamp, and choo
   tab.click("Clear")
   expect tab.is_visible("0 of 6 dares met")
   tab.click("Call Swap partners")
-  expect tab.texts(css(".stamped strong")) == ["The impostors"]
+  expect stamped(tab) == ["The impostors"]
 }
 
 test "The Wandering Star is the last ready-made dance, and its song is back only when it's home" {

@@ -2,7 +2,7 @@
 import random
 import test_tabs { BrowserTab, css, open_tab }
 import ./figures { Figure }
-import ./helpers { called }
+import ./helpers { called, left_footed }
 
 with test_tabs
 
@@ -35,7 +35,7 @@ fn make(change: Change, tab: BrowserTab) {
 
 // Reads the dance off the page's controls, and writes it as a link.
 fn shown(tab: BrowserTab) -> Text {
-  choice = tab.texts(css(".choice[aria-pressed=true] .who"))[0]
+  choice = left_footed(tab)
   guest = tab.texts(css(".choice .who"))[1..].find(choice).map(number => "{number}") else "nobody"
   figures = called(tab).flat_map(title => Figure.all.filter(figure => figure.title == title))
   words = ["#{tab.count(css(".guest"))}", tab.value("Tune"), guest] + figures.map(it => "{it.name}")

@@ -1,5 +1,7 @@
 import test_tabs { BrowserTab, css, open_tab, wait }
-import ./helpers { SilentSpeaker, detail, forecast, headline, open_phone }
+import ./helpers {
+  SilentSpeaker, ask_for, detail, forecast, headline, offer, offered, open_phone, stamped,
+}
 import ./synth { Speaker }
 
 with test_tabs, Speaker = SilentSpeaker {}
@@ -7,15 +9,7 @@ with test_tabs, Speaker = SilentSpeaker {}
 const field = "Rounds wanted"
 const lost_dance = "/#8.hill.5.partners.cross.along.mirror"
 
-fn offered(tab: BrowserTab) -> List<Text> { tab.texts(css(".offer")) }
 fn status(tab: BrowserTab) -> Text { tab.texts(css("#way-home-status")).join("") }
-fn offer(place: Int) -> Text { css("li:nth-child({place}) > .offer") }
-
-fn ask_for(tab: BrowserTab, number: Str) {
-  tab.type(field, number)
-  tab.click("Ask for offers")
-  wait(100ms)
-}
 
 test "an offer gives the count that it promised, as one step of Undo" {
   tab = open_tab(lost_dance)
@@ -58,7 +52,7 @@ test "an offer stamps no dare, though the same change of one's own does" {
   expect forecast(tab) == "Home after 7 rounds" and tab.is_visible("0 of 6 dares met")
   tab.click("Undo")
   tab.click("Call Cast off")
-  expect tab.texts(css(".stamped strong")) == ["Lucky seven"]
+  expect stamped(tab) == ["Lucky seven"]
 }
 
 test "changes that give the same figures are one offer, and an empty round can only be added to" {
