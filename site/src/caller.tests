@@ -1,30 +1,16 @@
-import test_tabs { BrowserTab, becomes_true, css, open_blank_tab, open_tab }
+import test_tabs { becomes_true, css, open_blank_tab, open_tab }
+import ./changes { changes_of_dance, make, prepare_redo }
 import ./helpers { SilentSpeaker, called, detail, forecast, headline, left_footed }
 import ./synth { Speaker }
 
 with test_tabs, Speaker = SilentSpeaker {}
 
-type Change = left_feet | no_left_feet | figure | guests | ready_made | link | undo
-
-fn make(change: Change, tab: BrowserTab) {
-  match change {
-    :left_feet => tab.click(css(".choice", showing: "Dev"))
-    :no_left_feet => tab.click(css(".choice", showing: "Nobody"))
-    :figure => tab.click("Remove Two along")
-    :guests => tab.type("Guests", "12")
-    :ready_made => {
-      tab.click("Try a dance")
-      tab.click("The Bell Ringers' Braid")
-    }
-    :link => tab.visit("/#8.hill.nobody.star")
-    :undo => tab.click("Undo")
-  }
-}
-
 test "every kind of change in mid-dance starts again from the opening" {
-  change = each(Change.all)
-  tab = open_tab("/#8.hill.0.partners.cross.along")
+  set_time_limit(2m)
+  change = each(changes_of_dance)
+  tab = open_tab("/#8.hill.0.partners.chain.along")
   tab.click(css(".choice", showing: "Finn"))
+  prepare_redo(tab)
   tab.click("Round 1")
   expect headline(tab) == "The tune, reshuffled"
   make(change, tab)

@@ -1,6 +1,7 @@
 // Whatever replaces the dance in a tab, one Undo brings it back, or one Redo if that was Undo.
 import random
 import test_tabs { BrowserTab, css, open_tab }
+import ./changes { Change, make }
 import ./figures { Figure }
 import ./helpers { called, left_footed }
 
@@ -14,24 +15,13 @@ table Link    | address: Str {
   damaged     | "#10.bells.nobody.sta"
 }
 
-type Change = call | clear | left_feet | guests | tune | ready_made
-
 // A link from another site loads the page afresh, where one that's pasted in doesn't.
 type Step = change(Change) | paste(Link) | follow(Link) | back | forward | reload | undo | redo
 
-fn make(change: Change, tab: BrowserTab) {
-  match change {
-    :call => tab.press_in("Call Mirror", "enter")
-    :clear => if tab.is_enabled("Clear") { tab.click("Clear") }
-    :left_feet => tab.click(css(".choice", showing: "Dev"))
-    :guests => tab.type("Guests", "10")
-    :tune => tab.type("Tune", "Do re mi")
-    :ready_made => {
-      tab.click("Try a dance")
-      tab.click("First Steps")
-    }
-  }
-}
+// A session has steps of its own for links, Undo and Redo, since it keeps count of them.
+const change_steps = Change.all
+  .filter(change => change is not :link | :undo | :redo)
+  .map(change => Step.change(change))
 
 // Reads the dance off the page's controls, and writes it as a link.
 fn shown(tab: BrowserTab) -> Text {
@@ -120,7 +110,7 @@ test "Undo goes back through every dance that the tab has shown, and Redo forwar
   set_time_limit(3m)
   first = each(Link.all)
   var steps: List<Step> = [:back, :forward, :reload, :undo]
-  steps = steps + steps + Change.all.map(change => Step.change(change))
+  steps = steps + steps + change_steps
   for link in Link.all { steps.extend([:paste(link), :follow(link)]) }
 
   var rng = random.new(u64(Int(first))), session = steps + steps + steps
@@ -134,7 +124,7 @@ test "a step of Undo ends what could be redone, and nothing else does" {
   var steps: List<Step> = [:reload, :back]
   for link in Link.all { steps.extend([:paste(link), :follow(link)]) }
 
-  steps.extend(Change.all.map(change => Step.change(change)))
+  steps.extend(change_steps)
   before: List<Step> = [:paste(:first_steps), :change(:call), :change(:clear), :undo, :undo]
   check_session(:star, steps.flat_map(step => before + [step, :redo]))
 }

@@ -1,4 +1,5 @@
 import test_tabs { BrowserTab, css, open_tab, wait }
+import ./changes { changes_of_dance, make, prepare_redo }
 import ./helpers {
   SilentSpeaker, ask_for, detail, forecast, headline, offer, offered, open_phone, stamped,
 }
@@ -96,48 +97,35 @@ test "a ring that no change gets home is told so, and a bad number gets a messag
   }
 }
 
-type Edit = call | remove | reorder | clear | left_feet | guests | ready_made | link | undo | number
-
-fn make(edit_made: Edit, tab: BrowserTab) {
-  match edit_made {
-    :call => tab.click("Call Star of three")
-    :remove => tab.click("Remove Mirror")
-    :reorder => {
-      tab.press_in("Move Mirror", "space")
-      for key in ["left", "space"] { tab.press(key) }
-    }
-    :clear => tab.click("Clear")
-    :left_feet => tab.click(css(".choice", showing: "Ada"))
-    :guests => tab.type("Guests", "12")
-    :ready_made => {
-      tab.click("Try a dance")
-      tab.click("First Steps")
-    }
-    :link => tab.visit("/#8.hill.nobody.star")
-    :undo => tab.click("Undo")
-    :number => tab.type(field, "13")
-  }
-}
-
-test "any change to the dance or the number takes the offers away, and stops a search" {
-  set_time_limit(2m)
-  (edit_made, is_answered) = (each(Edit.all), each(true, false))
+// Asks for 12 rounds, and interrupts either the search or its offers. The field then holds
+// `number`.
+fn expect_offers_go(is_answered: Bool, number: Str, interrupt: fn(BrowserTab)) {
   tab = open_tab("/#8.hill.5.partners.cross.along")
   tab.click("Call Mirror")
+  prepare_redo(tab)
   tab.type(field, "12")
   tab.click("Ask for offers")
   expect status(tab) == "Trying every single change…"
   if is_answered { wait(100ms) }
   expect offered(tab).size == if is_answered { 5 } else { 0 }
-  make(edit_made, tab)
-  expect offered(tab).is_empty() and status(tab) == ""
-  expect tab.value(field) == if edit_made is :number { "13" } else { "12" }
+  interrupt(tab)
+  expect offered(tab).is_empty() and status(tab) == "" and tab.value(field) == number
 
   // Nor do they come back with the dance and the number that they were for.
   tab.visit(lost_dance)
   tab.type(field, "12")
   wait(6s)
   expect offered(tab).is_empty() and status(tab) == ""
+}
+
+test "any change to the dance takes the offers away, and stops a search" {
+  set_time_limit(2m)
+  change = each(changes_of_dance)
+  expect_offers_go(each(true, false), "12", tab => make(change, tab))
+}
+
+test "editing the number takes the offers away, and stops a search" {
+  expect_offers_go(each(true, false), "13", tab => tab.type(field, "13"))
 }
 
 test "a new tune keeps the offers and the search, whether it's picked, linked to or undone" {
