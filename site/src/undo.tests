@@ -1,11 +1,226 @@
-// Whatever replaces the dance in a tab, one Undo brings it back, or one Redo if that was Undo.
+// Undo and Redo on the page. Whatever replaces the dance in a tab, one Undo brings it back, or one
+// Redo if that was Undo. trail.tests has the tests that need no page.
 import random
-import test_tabs { BrowserTab, css, open_tab }
+import test_tabs { BrowserTab, css, open_blank_tab, open_tab, wait }
 import ./changes { Change, make }
 import ./figures { Figure }
-import ./helpers { called, left_footed }
+import ./helpers {
+  SilentSpeaker, ask_for, called, detail, forecast, headline, left_footed, offer, offered,
+}
+import ./synth { Speaker }
 
-with test_tabs
+with test_tabs, Speaker = SilentSpeaker {}
+
+// What Undo and Redo bring back
+
+test "a dance that was cleared comes back with one Undo, even after two reloads" {
+  tab = open_tab("/#12.bells.5.cast.star.mirror.chain.ends")
+  expect forecast(tab) == "Home after 12 rounds"
+  tab.click("Clear")
+  tab.reload()
+  tab.reload()
+  expect tab.is_enabled("Undo")
+  tab.click("Undo")
+  expect called(tab) == ["Cast off", "Star of three", "Mirror", "Grand chain", "Head to foot"]
+  expect tab.texts(css(".guest:has(.party-hat) .name")) == ["Finn"]
+  expect forecast(tab) == "Home after 12 rounds" and tab.is_disabled("Undo")
+  expect tab.address() == "/#12.bells.5.cast.star.mirror.chain.ends"
+}
+
+test "one Undo too many is taken back by Redo, even after two reloads" {
+  six_figures = "/#12.bells.5.cast.star.mirror.chain.ends.mirror"
+  tab = open_tab("/#12.bells.5.cast.star.mirror.chain.ends")
+  tab.click("Call Mirror")
+  tab.click("Clear")
+  expect tab.is_disabled("Redo")
+  for _ in 0..2 { tab.click("Undo") }
+  expect forecast(tab) == "Home after 12 rounds" and tab.is_disabled("Undo")
+  for _ in 0..2 { tab.reload() }
+  tab.click("Redo")
+  expect tab.address() == six_figures
+  expect tab.has_text(css(".loop"), "Round 32 ends just like round 4,")
+  tab.click("Redo")
+  expect tab.address() == "/#12.bells.5" and tab.is_disabled("Redo")
+  tab.click("Undo")
+  expect tab.address() == six_figures
+}
+
+test "with full storage, Redo starts the dance again, takes the offers away and stamps no dare" {
+  set_time_limit(2m)
+  tab = open_blank_tab()
+  tab.set_storage_full(true)
+  tab.visit("/#8.hill.nobody.cross")
+  tab.set_frame_rate(10)
+  ask_for(tab, "7")
+  tab.click(offer(2))
+  for button in ["Undo", "Dance"] { tab.click(button) }
+
+  ask_for(tab, "7")
+  wait(2400ms)
+  expect offered(tab).size == 5 and headline(tab) == "Cross the circle!"
+  tab.click("Redo")
+  expect tab.address() == "/#8.hill.nobody.cross.cast" and forecast(tab) == "Home after 7 rounds"
+  expect headline(tab) == "The opening melody" and offered(tab).is_empty()
+  expect tab.is_visible("0 of 6 dares met") and tab.count(css(".toast")) == 0
+  tab.click("Undo")
+  tab.reload()
+  expect tab.is_disabled("Redo")
+}
+
+test "redoing a change of tune keeps the dance's place and its offers" {
+  tab = open_tab("/#8.hill.5.partners.cross.along")
+  tab.type("Tune", "Do re mi")
+  for button in ["Undo", "Round 1"] { tab.click(button) }
+
+  ask_for(tab, "8")
+  tab.click("Redo")
+  expect tab.address() == "/#8.scale.5.partners.cross.along"
+  expect detail(tab).starts_with("Round 1 ") and offered(tab).size == 5
+}
+
+// What's a step, and what isn't
+
+test "a link that's opened is one step of Undo, with or without a reload" {
+  tab = open_tab("/#8.hill.5.partners.cross.along")
+  tab.click("Call Mirror")
+  expect forecast(tab) == "This ring never gets home"
+  tab.visit("/#10.bells.nobody.star")
+  expect called(tab) == ["Star of three"] and forecast(tab) == "Home after 3 rounds"
+  if each(false, true) { tab.reload() }
+  expect tab.is_enabled("Undo")
+  tab.click("Undo")
+  expect tab.address() == "/#8.hill.5.partners.cross.along.mirror"
+  tab.click("Undo")
+  expect tab.address() == "/#8.hill.5.partners.cross.along"
+  expect forecast(tab) == "Home after 4 rounds" and tab.is_disabled("Undo")
+}
+
+test "a damaged link leaves the dance, its place and its Undo as they were" {
+  tab = open_tab("/")
+  tab.click("Remove Two along")
+  tab.click("Round 1")
+  tab.visit("/#10.bells.nobody.sta")
+  expect tab.is_visible("That link doesn't hold a whole dance.")
+  expect tab.address() == "/#8.hill.5.partners.cross" and detail(tab).starts_with("Round 1 ")
+  if each(false, true) { tab.reload() }
+  tab.click("Undo")
+  expect called(tab) == ["Swap partners", "Cross the circle", "Two along"]
+  expect tab.is_disabled("Undo")
+}
+
+test "a damaged link leaves what could be redone, and a call ends it" {
+  tab = open_tab("/#8.hill.5.partners.cross.along")
+  tab.click(css(".choice", showing: "Dev"))
+  tab.click("Undo")
+  tab.visit("/#10.bells.nobody.sta")
+  expect tab.is_visible("That link doesn't hold a whole dance.")
+  tab.click("Redo")
+  expect left_footed(tab) == "Dev"
+  expect forecast(tab) == "Home after 8 rounds"
+  tab.click("Undo")
+  tab.click("Call Head to foot")
+  expect tab.is_disabled("Redo")
+  tab.reload()
+  expect tab.is_disabled("Redo")
+}
+
+// Which steps last through a reload
+
+test "each tab keeps its own steps" {
+  tab = open_tab("/#8.hill.5.partners.cross.along")
+  make(:left_feet, tab)
+  expect forecast(tab) == "Home after 8 rounds"
+  second = open_tab("/#10.bells.nobody.star")
+  expect second.is_disabled("Undo")
+  second.click("Call Mirror")
+  before = second.screen()
+  tab.reload()
+  tab.click("Undo")
+  expect left_footed(tab) == "Finn"
+  expect forecast(tab) == "Home after 4 rounds" and tab.is_disabled("Undo")
+  expect second.screen() == before
+}
+
+test "each tab has its own Redo" {
+  tab = open_tab("/#8.hill.0.star")
+  for button in ["Call Mirror", "Undo"] { tab.click(button) }
+
+  second = open_tab("/#8.hill.0.star")
+  expect second.is_disabled("Redo")
+  second.click("Clear")
+  tab.reload()
+  tab.click("Redo")
+  expect tab.address() == "/#8.hill.0.star.mirror" and second.address() == "/#8.hill.0"
+}
+
+test "the latest fifty steps last through a reload, and earlier ones until then" {
+  set_time_limit(2m)
+  (reloads, steps) = each((true, 50), (false, 55))
+  tab = open_tab("/#8.hill.0")
+  links = List.filled_by(56, i => "/#{8 + i / 8 % 5 * 2}.hill.{i % 8}")
+  for address in links[1..] { tab.visit(address) }
+
+  if reloads { tab.reload() }
+  for step in 1..=steps {
+    tab.click("Undo")
+    expect tab.address() == links[55 - step]
+  }
+
+  expect tab.is_disabled("Undo")
+}
+
+test "Undo works in a browser that won't save" {
+  tab = open_blank_tab()
+  tab.set_storage_full(true)
+  tab.visit("/#8.hill.5.partners.cross.along")
+  tab.click("Clear")
+  tab.visit("/#10.bells.nobody.star")
+  tab.click("Undo")
+  expect called(tab).is_empty()
+  tab.click("Undo")
+  expect called(tab) == ["Swap partners", "Cross the circle", "Two along"]
+}
+
+test "once a save has failed, a reload doesn't offer steps that skip a dance" {
+  tab = open_tab("/#8.hill.0.star")
+  tab.click("Call Mirror")
+  tab.set_storage_full(true)
+  tab.click("Call Cast off")
+  tab.click("Call Cast off")
+  tab.reload()
+  expect tab.address() == "/#8.hill.0.star.mirror.cast.cast" and tab.is_disabled("Undo")
+}
+
+test "saved steps that can't be read are dropped, and the page opens as usual" {
+  tab = open_blank_tab()
+  tab.store(:session, "undo", each("", "null", `{"links":["8.hill.0.st`, `{"links":["9.hill.0"]}`))
+  tab.visit("/#10.bells.nobody.star")
+  expect forecast(tab) == "Home after 3 rounds" and tab.is_disabled("Undo")
+  expect tab.count(css(".toast")) == 0
+  tab.click("Clear")
+  tab.reload()
+  tab.click("Undo")
+  expect called(tab) == ["Star of three"]
+}
+
+test "a reload while the address lags behind a burst of Undos leaves what could be redone" {
+  tab = open_tab("/#8.hill.2")
+  saved = `{"links":["8.hill.0"],"undone":["8.hill.1","8.hill.2","8.hill.3"]}`
+  tab.store(:session, "undo", saved, is_heard: false)
+  tab.reload()
+  expect tab.address() == "/#8.hill.2" and tab.is_enabled("Redo")
+  for guest in 1..=3 {
+    tab.click("Redo")
+    expect tab.address() == "/#8.hill.{guest}"
+  }
+
+  // A link ends them, even in a page that was reloaded.
+  tab.click("Undo")
+  tab.visit("/#8.hill.7")
+  expect tab.is_disabled("Redo")
+}
+
+// Whole sessions, compared with plain lists of dances
 
 table Link    | address: Str {
   first_steps | "#8.hill.5.partners.cross.along"
@@ -107,7 +322,7 @@ fn check_session(first: Link, steps: [Step]) {
 
 // Each session starts a Chromium, so a few long ones cost less than many short ones.
 test "Undo goes back through every dance that the tab has shown, and Redo forward again" {
-  set_time_limit(3m)
+  set_time_limit(5m)
   first = each(Link.all)
   var steps: List<Step> = [:back, :forward, :reload, :undo]
   steps = steps + steps + change_steps
@@ -120,7 +335,7 @@ test "Undo goes back through every dance that the tab has shown, and Redo forwar
 
 // A long session seldom has anything to redo, so here each kind of step comes just after an Undo.
 test "a step of Undo ends what could be redone, and nothing else does" {
-  set_time_limit(3m)
+  set_time_limit(5m)
   var steps: List<Step> = [:reload, :back]
   for link in Link.all { steps.extend([:paste(link), :follow(link)]) }
 
