@@ -1,7 +1,7 @@
 import test_tabs { BrowserTab, css, open_tab, wait }
 import ./dance { Dance }
 import ./figures { Figure, max_guests, min_guests }
-import ./helpers { SilentSpeaker, detail, headline, in_pager, open_phone, standing, sung }
+import ./helpers { SilentSpeaker, detail, forecast, headline, in_pager, open_phone, standing, sung }
 import ./plain
 import ./synth { Speaker }
 import ./guests
@@ -119,6 +119,15 @@ test "a lost ring dances on past the chart, which follows in the round that's re
   expect tab.count(css(".round-chart")) == 6
 }
 
+test "picking a round sets a lost ring's count back to it" {
+  tab = open_tab("/#8.midnight.4.along")
+  tab.click("Round 5, in the loop")
+  tab.click("Step")
+  expect detail(tab).starts_with("Round 6, same as round 2 ·")
+  tab.click("Round 2, in the loop")
+  expect detail(tab) == "Round 2 · 0 of 8 in place · spotlight clockwise"
+}
+
 test "a long loop has a last page, and the chart turns back when the dance goes past it" {
   tab = open_tab("/#16.hill.11.cast.star.mirror.cross.mirror.cast.cast.chain")
   tab.click(in_pager("above", "Page 141"))
@@ -217,6 +226,17 @@ test "there's a pager above the rounds as well as below, and both show the same 
   expect tab.count(css(".round-chart")) == 7 and tab.count(in_round(1470, ".home")) == 1
   tab.visit("/#8.hill.5.partners.cross.along")
   expect tab.count(css("nav")) == 0
+}
+
+test "a new tune keeps the chart's page, and a new dance turns it back, even by Undo" {
+  tab = open_tab(long_dance)
+  tab.click(in_pager("above", "Page 123"))
+  tab.type("Tune", "Do re mi")
+  expect first_shown(tab) == "Round 1,464"
+  tab.click(css(".choice", showing: "Nobody"))
+  expect forecast(tab) == "Home after 39 rounds" and first_shown(tab) == "Opening"
+  tab.click("Undo")
+  expect forecast(tab) == "Home after 1,470 rounds" and first_shown(tab) == "Opening"
 }
 
 test "every count and number of a round has its comma, and fits a small phone" {

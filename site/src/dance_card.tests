@@ -1,5 +1,5 @@
 import test_tabs { css, open_tab }
-import ./helpers { stamped }
+import ./helpers { forecast, stamped }
 
 with test_tabs
 
@@ -24,4 +24,14 @@ test "neither a link nor Undo stamps a dare, with or without a reload" {
   if each(false, true) { tab.reload() }
   tab.click("Undo")
   expect tab.is_visible("Home after 7 rounds") and tab.is_visible("0 of 6 dares met")
+}
+
+test "a stamp stays when the change that earned it is undone" {
+  tab = open_tab("/#8.hill.nobody.corners.partners")
+  tab.click("Call Grand chain")
+  expect forecast(tab) == "Home after 1 round" and stamped(tab) == ["Short errand"]
+  tab.click("Undo")
+  expect forecast(tab) == "Home after 4 rounds" and stamped(tab) == ["Short errand"]
+  tab.reload()
+  expect stamped(tab) == ["Short errand"]
 }

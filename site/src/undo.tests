@@ -45,6 +45,30 @@ test "one Undo too many is taken back by Redo, even after two reloads" {
   expect tab.address() == six_figures
 }
 
+test "a left-footed guest who had to leave comes back with Undo, and not with a larger ring" {
+  tab = open_tab("/#12.hill.10.cross.along")
+  tab.type("Guests", "8")
+  expect tab.address() == "/#8.hill.nobody.cross.along"
+  tab.click("Undo")
+  expect tab.count(css(".guest")) == 12 and left_footed(tab) == "Kofi"
+  expect forecast(tab) == "Home after 4 rounds"
+  tab.click("Redo")
+  tab.type("Guests", "12")
+  expect tab.address() == "/#12.hill.nobody.cross.along" and forecast(tab) == "Home after 3 rounds"
+}
+
+test "Undo brings back the order of the figures, and after a reload Redo brings back the new one" {
+  tab = open_tab("/#8.hill.5.partners.cross.along")
+  make(:reorder, tab)
+  expect tab.address() == "/#8.hill.5.partners.along.cross"
+  expect tab.has_text(css(".forecast .loop"), "Round 5 ends just like round 1,")
+  tab.click("Undo")
+  expect called(tab) == ["Swap partners", "Cross the circle", "Two along"]
+  tab.reload()
+  tab.click("Redo")
+  expect called(tab) == ["Swap partners", "Two along", "Cross the circle"]
+}
+
 test "with full storage, Redo starts the dance again, takes the offers away and stamps no dare" {
   set_time_limit(2m)
   tab = open_blank_tab()
@@ -122,6 +146,54 @@ test "a damaged link leaves what could be redone, and a call ends it" {
   expect tab.is_disabled("Redo")
   tab.reload()
   expect tab.is_disabled("Redo")
+}
+
+test "moving a figure past another that's just like it is no step" {
+  tab = open_tab("/#8.hill.nobody.star.star")
+  for button in ["Call Mirror", "Undo"] { tab.click(button) }
+
+  tab.press_in(css(".calls > li:first-child [aria-label^='Move ']"), "space")
+  for key in ["right", "space"] { tab.press(key) }
+  expect tab.is_focused(css(".calls > li:last-child [aria-label^='Move ']"))
+  expect tab.is_disabled("Undo") and tab.is_enabled("Redo")
+}
+
+test "asking for offers leaves what could be redone, and taking one ends it" {
+  tab = open_tab("/#8.hill.nobody.cross")
+  for button in ["Call Mirror", "Undo"] { tab.click(button) }
+
+  ask_for(tab, " 007 ")
+  expect tab.is_enabled("Redo") and offered(tab)[0] == "Add Cast off as figure 1 7 rounds"
+  tab.click(offer(1))
+  expect tab.address() == "/#8.hill.nobody.cast.cross" and tab.is_disabled("Redo")
+  expect tab.is_visible("0 of 6 dares met")
+}
+
+// Returns the tempo, whether Mute is on, whether Cleo is followed, and the number of rounds wanted.
+fn settings(tab: BrowserTab) -> (Text, Bool, Bool, Text) {
+  (
+    tab.value("Tempo"),
+    tab.attribute("Mute", "aria-pressed") == "true",
+    tab.attribute("Follow Cleo", "aria-pressed") == "true",
+    tab.value("Rounds wanted"),
+  )
+}
+
+test "the tempo, Mute, following and the rounds wanted are no steps, and a reload sets them back" {
+  tab = open_tab("/#8.hill.5.partners.cross.along")
+  for button in ["Call Mirror", "Undo"] { tab.click(button) }
+
+  tab.type("Tempo", "480")
+  for button in ["Mute", "Follow Cleo"] { tab.click(button) }
+
+  tab.type("Rounds wanted", "12")
+  expect tab.is_disabled("Undo")
+  tab.click("Redo")
+  expect tab.address() == "/#8.hill.5.partners.cross.along.mirror"
+  expect settings(tab) == ("480", true, true, "12")
+  tab.reload()
+  expect shown(tab) == "#8.hill.5.partners.cross.along.mirror" and tab.is_enabled("Undo")
+  expect settings(tab) == ("240", false, false, "8")
 }
 
 // Which steps last through a reload
