@@ -1,5 +1,6 @@
 import test_tabs { BrowserTab, css, open_tab, wait }
 import ./helpers { SilentSpeaker, in_pager, open_explanations, open_phone }
+import ./samples
 
 with test_tabs, Speaker = SilentSpeaker {}
 
@@ -23,10 +24,6 @@ fn button_depths(tab: BrowserTab) -> List<F64> {
   tab.bounding_boxes(css(".transport button, .figures button")).map(it => (it.y - top).round())
 }
 
-// This takes 2,940 rounds, the most that a search of many dances has found.
-const longest_dance =
-  "16.bells.1.chain.cast.cross.along.chain.partners.partners.ends.cast.partners.cast.ends"
-
 test "no forecast or announcement moves the buttons below it, in any width of window" {
   set_time_limit(3m)
   tab = open_tab("/")
@@ -35,20 +32,20 @@ test "no forecast or announcement moves the buttons below it, in any width of wi
   depths = button_depths(tab)
 
   // These have each kind of forecast. Their steps have each kind of headline, and the longest.
-  for (link, steps) in [
-    ("8.hill.nobody", 0),
-    ("8.hill.4.along", 0),
-    ("8.scale.2.partners.star.cast.ends.cast", 0),
-    ("16.hill.4.cast.partners.chain.ends.cross.cast.mirror.corners.corners", 0),
-    ("16.hill.14.mirror.ends.chain.cast.cast", 0),
-    ("16.twinkle.1.star.ends.cast.chain.star.star.star", 0),
-    ("16.twinkle.11.chain.corners.ends.cross.chain.ends.cast.corners.chain", 0),
-    ("8.scale.7.cast.mirror.cast.ends", 6),
-    ("8.hill.7.mirror.cross", 3),
-    ("8.hill.0.partners", 10),
-    (longest_dance, 0),
+  for (address, steps) in [
+    ("/#8.hill.nobody", 0),
+    ("/#8.hill.4.along", 0),
+    (samples.reprise_and_lost_at_20, 0),
+    (samples.reprise_and_lost_at_257, 0),
+    (samples.lost_at_2103, 0),
+    (samples.reprise_and_lost_at_1261, 0),
+    (samples.long_with_reprise, 0),
+    (samples.mirrored_reprise, 6),
+    ("/#8.hill.7.mirror.cross", 3),
+    ("/#8.hill.0.partners", 10),
+    (samples.home_after_2940, 0),
   ] {
-    tab.visit("/#{link}")
+    tab.visit(address)
     expect button_depths(tab) == depths
     for _ in 0..steps {
       tab.click("Step")
@@ -66,9 +63,7 @@ test "no forecast or announcement moves the buttons below it, in any width of wi
 
 test "naming the round that's repeated doesn't move the buttons below it" {
   set_time_limit(3m)
-  tab = open_tab(
-    "/#16.hill.15.cross.cross.partners.corners.cast.cross.partners.star.star.chain.cast"
-  )
+  tab = open_tab(samples.lost_at_1059)
   tab.set_frame_rate(2)
   tab.resize(each(340, 511, 615), 800)
   depths = button_depths(tab)

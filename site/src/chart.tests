@@ -3,6 +3,7 @@ import ./dance { Dance }
 import ./figures { Figure, max_guests, min_guests }
 import ./helpers { SilentSpeaker, detail, forecast, headline, in_pager, open_phone, standing, sung }
 import ./plain
+import ./samples
 import ./synth { Speaker }
 import ./guests
 import ./tunes { Tune }
@@ -81,12 +82,12 @@ test "a long dance turns its pages as it goes, and its homecoming can be jumped 
 fn current(tab: BrowserTab) -> Text { tab.name_of(css(".round-chart[aria-current]")) }
 
 test "a lost ring's chart ends at its first repeat, and marks each round of the loop" {
-  (link, first, last) = each(
-    ("8.midnight.4.along", 2, 5),
-    ("8.hill.1.partners.chain.corners", 2, 2),
-    ("10.hill.2.cross.mirror.along", 3, 4),
+  (address, first, last) = each(
+    ("/#8.midnight.4.along", 2, 5),
+    ("/#8.hill.1.partners.chain.corners", 2, 2),
+    (samples.reprise_and_lost_at_4, 3, 4),
   )
-  tab = open_tab("/#{link}")
+  tab = open_tab(address)
   expect tab.count(css(".round-chart")) == last + 1 and tab.count(css("nav")) == 0
   expect tab.count(css(".round-chart .home")) == 0
   for round in 0..=last {
@@ -129,7 +130,7 @@ test "picking a round sets a lost ring's count back to it" {
 }
 
 test "a long loop has a last page, and the chart turns back when the dance goes past it" {
-  tab = open_tab("/#16.hill.11.cast.star.mirror.cross.mirror.cast.cast.chain")
+  tab = open_tab(samples.lost_at_1681)
   tab.click(in_pager("above", "Page 141"))
   expect tab.is_disabled(in_pager("above", "Next page"))
   expect first_shown(tab) == "Round 1,680, in the loop" and tab.count(css(".round-chart")) == 2
@@ -215,11 +216,8 @@ test "a bead is in its guest's row, and a melody runs from left to right" {
   expect tab.attribute(css(".tone.sounding"), "x") == "20%"
 }
 
-const long_dance =
-  "/#16.hill.8.cast.mirror.partners.corners.partners.mirror.cross.along.ends.partners.along.ends"
-
 test "there's a pager above the rounds as well as below, and both show the same page" {
-  tab = open_tab(long_dance)
+  tab = open_tab(samples.home_after_1470)
   expect tab.count(css("nav + .rounds + nav")) == 1
   tab.click(in_pager(each("above", "below"), "Page 123"))
   expect tab.texts(css("nav [aria-current]")) == ["123", "123"]
@@ -229,7 +227,7 @@ test "there's a pager above the rounds as well as below, and both show the same 
 }
 
 test "a new tune keeps the chart's page, and a new dance turns it back, even by Undo" {
-  tab = open_tab(long_dance)
+  tab = open_tab(samples.home_after_1470)
   tab.click(in_pager("above", "Page 123"))
   tab.type("Tune", "Do re mi")
   expect first_shown(tab) == "Round 1,464"
@@ -240,7 +238,7 @@ test "a new tune keeps the chart's page, and a new dance turns it back, even by 
 }
 
 test "every count and number of a round has its comma, and fits a small phone" {
-  tab = open_phone(long_dance)
+  tab = open_phone(samples.home_after_1470)
   tab.resize(340, 700)
   expect tab.texts(css(".count")) == ["1,470"]
   expect tab.texts(css(".choice", showing: "Ivo")) == ["Ivo 1,470"]

@@ -1,11 +1,12 @@
 import test_tabs { BoundingBox, BrowserTab, css, open_tab, wait }
 import ./helpers { SilentSpeaker, forecast, headline, open_phone, sung }
+import ./samples
 import ./synth { Speaker }
 
 with test_tabs, Speaker = SilentSpeaker {}
 
 test "a mirrored ring sings the opening melody early, and that isn't called a homecoming" {
-  tab = open_tab("/#8.scale.7.cast.mirror.cast.ends")
+  tab = open_tab(samples.mirrored_reprise)
   expect forecast(tab) == "Home after 10 rounds"
     and tab.has_text(css(".forecast .reprise"), "round 1:")
   expect tab.texts(css(".choice strong")).join(" ") == "8 ∞ 10 ∞ ∞ ∞ ∞ ∞ 10"
@@ -18,30 +19,31 @@ test "a mirrored ring sings the opening melody early, and that isn't called a ho
 }
 
 test "a ring that never gets home can still bring back the opening melody" {
-  tab = open_tab("/#8.scale.2.partners.star.cast.ends.cast")
+  tab = open_tab(samples.reprise_and_lost_at_20)
   expect forecast(tab) == "This ring never gets home"
     and tab.has_text(css(".forecast .reprise"), "round 9:")
 }
 
 test "a ring that never gets home is told its first repeat, and the rounds of its loop" {
-  (link, words) = each(
-    ("8.midnight.4.along", "Round 5 ends just like round 1, so rounds 2 to 5 repeat forever."),
+  (address, words) = each(
+    ("/#8.midnight.4.along", "Round 5 ends just like round 1, so rounds 2 to 5 repeat forever."),
     (
-      "8.hill.1.partners.chain.corners",
+      "/#8.hill.1.partners.chain.corners",
       "Round 2 ends just like round 1, so round 2 alone repeats forever.",
     ),
     (
-      "10.hill.2.cross.mirror.along",
+      samples.reprise_and_lost_at_4,
       "Round 4 ends just like round 2, so rounds 3 to 4 repeat forever.",
     ),
     (
-      "16.hill.11.cast.star.mirror.cross.mirror.cast.cast.chain",
+      samples.lost_at_1681,
       "Round 1,681 ends just like round 1, so rounds 2 to 1,681 repeat forever.",
     ),
   )
-  tab = open_tab("/#{link}")
+  tab = open_tab(address)
   expect tab.texts(css(".count")) == ["∞"] and tab.texts(css(".forecast .loop")) == [words]
-  expect tab.has_text(css(".forecast"), "Listen for round 3:") == link.starts_with("10.")
+  expect tab.has_text(css(".forecast"), "Listen for round 3:")
+    == (address == samples.reprise_and_lost_at_4)
   tab.click(css(".choice", showing: "Nobody"))
   expect tab.count(css(".forecast .loop")) == 0
 }
@@ -55,6 +57,7 @@ test "a figure's button stays under the pointer when its call brings an early re
   expect tab.bounding_box("Call Head to foot") == before
 }
 
+// The first Undo turns the forecast from a long loop's into a short homecoming's.
 test "two taps on the spot where Undo is take back two calls" {
   tab = open_phone("/#16.hill.14.mirror.ends.chain")
   tab.resize(390, 844)
@@ -87,16 +90,16 @@ test "every kind of forecast is shown whole, above buttons that stay put, by tou
     tab.resize(width, 844)
     places = button_places(tab)
     expect places.size == 12
-    for link in [
-      "8.hill.5",
-      "8.hill.5.partners.cross.along",
-      "8.hill.5.partners.cross.along.mirror",
-      "16.hill.14.mirror.ends.chain.cast.cast",
-      "10.hill.2.cross.mirror.along",
-      "8.twinkle.nobody.partners",
-      "16.twinkle.5.cast.corners.partners.cast.cross.cast.corners.partners.corners",
+    for address in [
+      "/#8.hill.5",
+      "/#8.hill.5.partners.cross.along",
+      "/#8.hill.5.partners.cross.along.mirror",
+      samples.lost_at_2103,
+      samples.reprise_and_lost_at_4,
+      "/#8.twinkle.nobody.partners",
+      samples.lost_at_2941,
     ] {
-      tab.visit("/#{link}")
+      tab.visit(address)
       expect button_places(tab) == places
       card = tab.bounding_box(css(".forecast"))
       for words in tab.bounding_boxes(css(".forecast > *")) {

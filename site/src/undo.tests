@@ -13,8 +13,11 @@ with test_tabs, Speaker = SilentSpeaker {}
 
 // What Undo and Redo bring back
 
+// This is unlike First Steps in its guests, its tune and its figures, so none comes back by chance.
+const five_figures = "/#12.bells.5.cast.star.mirror.chain.ends"
+
 test "a dance that was cleared comes back with one Undo, even after two reloads" {
-  tab = open_tab("/#12.bells.5.cast.star.mirror.chain.ends")
+  tab = open_tab(five_figures)
   expect forecast(tab) == "Home after 12 rounds"
   tab.click("Clear")
   tab.reload()
@@ -24,12 +27,12 @@ test "a dance that was cleared comes back with one Undo, even after two reloads"
   expect called(tab) == ["Cast off", "Star of three", "Mirror", "Grand chain", "Head to foot"]
   expect tab.texts(css(".guest:has(.party-hat) .name")) == ["Finn"]
   expect forecast(tab) == "Home after 12 rounds" and tab.is_disabled("Undo")
-  expect tab.address() == "/#12.bells.5.cast.star.mirror.chain.ends"
+  expect tab.address() == five_figures
 }
 
 test "one Undo too many is taken back by Redo, even after two reloads" {
-  six_figures = "/#12.bells.5.cast.star.mirror.chain.ends.mirror"
-  tab = open_tab("/#12.bells.5.cast.star.mirror.chain.ends")
+  six_figures = "{five_figures}.mirror"
+  tab = open_tab(five_figures)
   tab.click("Call Mirror")
   tab.click("Clear")
   expect tab.is_disabled("Redo")

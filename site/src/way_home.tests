@@ -3,6 +3,7 @@ import ./changes { changes_of_dance, make, prepare_redo }
 import ./helpers {
   SilentSpeaker, ask_for, detail, forecast, headline, offer, offered, open_phone, stamped,
 }
+import ./samples
 import ./synth { Speaker }
 
 with test_tabs, Speaker = SilentSpeaker {}
@@ -81,9 +82,7 @@ test "changes that give the same figures are one offer, and an empty round can o
 }
 
 test "a ring that no change gets home is told so, and a bad number gets a message" {
-  tab = open_tab(
-    "/#10.hill.6.mirror.cast.chain.along.along.partners.cast.along.star.partners.cast.corners"
-  )
+  tab = open_tab(samples.lost_with_no_offers)
   expect tab.has_text(css(".forecast"), "rounds 2 to 61 repeat")
   ask_for(tab, "8")
   expect status(tab) == "No single change gets this ring home." and offered(tab).is_empty()
@@ -171,9 +170,7 @@ test "the keyboard can ask and take an offer, and keeps its place" {
 
 test "a finger can ask about a long dance while it plays, and the offers fit a small phone" {
   set_time_limit(2m)
-  tab = open_phone(
-    "/#16.hill.8.cast.mirror.partners.corners.partners.mirror.cross.along.ends.partners.along.ends"
-  )
+  tab = open_phone(samples.home_after_1470)
   tab.resize(340, 700)
   tab.set_frame_rate(10)
   tab.tap("Dance")
@@ -199,9 +196,7 @@ test "a finger can ask about a long dance while it plays, and the offers fit a s
 }
 
 test "a finger can take an offer, whose count has its comma" {
-  tab = open_phone(
-    "/#16.hill.8.cast.mirror.partners.corners.partners.mirror.cross.along.ends.partners.along"
-  )
+  tab = open_phone(samples.one_short_of_1470)
   tab.type(field, "1470")
   tab.tap("Ask for offers")
   wait(100ms)
