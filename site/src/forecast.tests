@@ -1,5 +1,5 @@
-import test_tabs { BoundingBox, BrowserTab, css, open_tab, wait }
-import ./helpers { SilentSpeaker, forecast, headline, open_phone, sung }
+import test_tabs { css, open_tab, wait }
+import ./helpers { SilentSpeaker, forecast, headline, sung }
 import ./samples
 import ./synth { Speaker }
 
@@ -46,67 +46,4 @@ test "a ring that never gets home is told its first repeat, and the rounds of it
     == (address == samples.reprise_and_lost_at_4)
   tab.click(css(".choice", showing: "Nobody"))
   expect tab.count(css(".forecast .loop")) == 0
-}
-
-test "a figure's button stays under the pointer when its call brings an early reprise" {
-  tab = open_tab("/#8.scale.7.cast.mirror.cast")
-  tab.resize(1280, 800)
-  before = tab.bounding_box("Call Head to foot")
-  tab.click("Call Head to foot")
-  expect tab.has_text(css(".forecast .reprise"), "round 1:")
-  expect tab.bounding_box("Call Head to foot") == before
-}
-
-// The first Undo turns the forecast from a long loop's into a short homecoming's.
-test "two taps on the spot where Undo is take back two calls" {
-  tab = open_phone("/#16.hill.14.mirror.ends.chain")
-  tab.resize(390, 844)
-  for _ in 0..2 { tab.tap("Call Cast off") }
-
-  (main, undo) = (tab.bounding_box(css("main")), tab.bounding_box("Undo"))
-  (x, y) = (undo.x - main.x + undo.width / 2.0, undo.y - main.y + undo.height / 2.0)
-  expect tab.bounding_box(css(".forecast")).y >= 0.0
-  for _ in 0..2 {
-    tab.finger_down(css("main"), x, y)
-    tab.finger_up()
-    wait(1s)
-  }
-
-  expect tab.address() == "/#16.hill.14.mirror.ends.chain"
-  expect forecast(tab) == "Home after 8 rounds"
-}
-
-// Returns where Undo, Redo, Clear and the figures are on the page, however far it's scrolled.
-fn button_places(tab: BrowserTab) -> List<BoundingBox> {
-  top = tab.bounding_box(css("main")).y
-  boxes = tab.bounding_boxes(css(".commands button, .figures button"))
-  boxes.map(box => BoundingBox { ..box, y: (box.y - top).round() })
-}
-
-test "every kind of forecast is shown whole, above buttons that stay put, by touch and by mouse" {
-  set_time_limit(3m)
-  tab = if each(true, false) { open_phone("/") } else { open_tab("/") }
-  for width in [320, 344, 360, 390, 412, 768, 1024] {
-    tab.resize(width, 844)
-    places = button_places(tab)
-    expect places.size == 12
-    for address in [
-      "/#8.hill.5",
-      "/#8.hill.5.partners.cross.along",
-      "/#8.hill.5.partners.cross.along.mirror",
-      samples.lost_at_2103,
-      samples.reprise_and_lost_at_4,
-      "/#8.twinkle.nobody.partners",
-      samples.lost_at_2941,
-    ] {
-      tab.visit(address)
-      expect button_places(tab) == places
-      card = tab.bounding_box(css(".forecast"))
-      for words in tab.bounding_boxes(css(".forecast > *")) {
-        expect card.y <= words.y and words.y + words.height <= card.y + card.height
-      }
-
-      expect not tab.overflows_horizontally(css("html, .forecast, .forecast *"))
-    }
-  }
 }

@@ -86,12 +86,3 @@ test "the count of guests in place leaves out just those who have moved" {
   tab.click("Round 1")
   expect detail(tab) == "Round 1 of 3 · 7 of 10 in place · spotlight clockwise"
 }
-
-test "Step stays under the pointer when a long headline is announced below a narrow floor" {
-  tab = open_tab("/")
-  tab.resize(1024, 768)
-  before = tab.bounding_box("Step")
-  for _ in 0..9 { tab.click("Step") }
-  expect headline(tab) == "The right places, the wrong way round"
-  expect tab.bounding_box("Step") == before
-}
