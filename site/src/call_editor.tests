@@ -1,7 +1,5 @@
 import test_tabs { css, open_tab, wait }
-import ./helpers {
-  SilentSpeaker, called, forecast, headline, open_explanations, open_phone, standing,
-}
+import ./helpers { SilentSpeaker, called, forecast, headline, standing }
 import ./synth { Speaker }
 
 with test_tabs, Speaker = SilentSpeaker {}
@@ -50,21 +48,6 @@ test "a full round says so, until a figure is removed" {
   expect tab.is_enabled("Call Mirror")
 }
 
-test "the keyboard keeps its place at the twelfth call, and can still read about the figures" {
-  tab = open_tab("/#8.hill.0" + ".star".repeat(11))
-  tab.press_in("Call Head to foot", "enter")
-  tab.press("enter")
-  tab.press("tab")
-  wait(1s)
-  expect tab.texts(css("[role=tooltip]"))
-    == ["The head runs down to the foot, and the right side steps up."]
-
-  // The second press added nothing, so there's just one to undo.
-  expect called(tab).size == 12
-  tab.click("Undo")
-  expect called(tab).size == 11 and tab.is_disabled("Undo")
-}
-
 test "an empty round never announces a homecoming" {
   tab = open_tab("/")
   tab.click("Clear")
@@ -79,14 +62,4 @@ test "a figure's button draws just the dancers that it moves" {
   expect tab.count(css(moving)) == 2
   expect tab.attribute(css("{moving}:first-child path"), "d")
     == "M 0.0 -220.0 Q 167.2 0.0 0.0 220.0"
-}
-
-test "a finger can read about Grand chain while the dance goes on, and one tap still calls it" {
-  tab = open_phone("/#8.hill.5.partners.cross.along")
-  tab.tap("Dance")
-  open_explanations(tab)
-  expect tab.is_visible("Partners set off in opposite directions, two places each.")
-  expect tab.is_visible("Pause") and tab.address() == "/#8.hill.5.partners.cross.along"
-  tab.tap("Call Grand chain")
-  expect tab.address() == "/#8.hill.5.partners.cross.along.chain"
 }

@@ -62,11 +62,6 @@ pub fn open_phone(address: Str) -> BrowserTab {
   tab
 }
 
-// Taps whatever offers to unfold some more words.
-pub fn open_explanations(tab: BrowserTab) {
-  for text in tab.texts(css("summary")) { tab.tap(css("summary", text: text)) }
-}
-
 // `side` is "above" or "below".
 pub fn in_pager(side: Str, button: Str) -> Text {
   css("nav[aria-label='Pages, {side} the rounds'] [aria-label='{button}']")

@@ -1,10 +1,29 @@
-// A tooltip shows a figure's description, and never takes a click.
+// A tooltip shows a figure's description, which the mouse, the keyboard and a finger can all read.
+// It never takes a click.
 import test_tabs { BrowserTab, css, open_tab, wait }
 import ./figures { Figure }
+import ./helpers { SilentSpeaker, called, open_phone }
+import ./synth { Speaker }
 
-with test_tabs
+with test_tabs, Speaker = SilentSpeaker {}
 
 const tooltip = css("[role=tooltip]")
+
+// Returns the words of every tooltip on the page. A target has to match just one element, so each
+// pass reads the first of those that are left.
+fn all_tips(tab: BrowserTab) -> List<Text> {
+  var unread = "[data-tip]", tips = List<Text>()
+  while tab.count(css(unread)) > 0 {
+    tip = tab.attribute(css("{unread}:nth-child(1 of {unread})"), "data-tip")
+      else panic("it has one")
+    tips.push(tip)
+    unread.add(":not([data-tip=\"{tip}\"])")
+  }
+
+  tips
+}
+
+// The mouse
 
 // Moves the mouse to a point of the window, whatever is there.
 fn move_to(tab: BrowserTab, x: F64, y: F64) {
@@ -54,10 +73,9 @@ test "the mouse reaches every control that a tooltip lies over" {
   tab.resize(width, height)
   tab.set_frame_rate(10)
   tab.click("Call Mirror")
-  var untried = "[data-tip]", covered = 0
-  while tab.count(css(untried)) > 0 {
-    owner = css("{untried}:nth-child(1 of {untried})")
-    tip = tab.attribute(owner, "data-tip") else panic("it has one")
+  var covered = 0
+  for tip in all_tips(tab) {
+    owner = css("[data-tip=\"{tip}\"]")
     show_tip(tab, owner)
     expect tab.texts(tooltip) == [tip]
     box = tab.bounding_box(tooltip)
@@ -72,8 +90,6 @@ test "the mouse reaches every control that a tooltip lies over" {
       expect tab.bounding_boxes(css("{controls}:hover")) == [control]
       covered += 1
     }
-
-    untried.add(":not([data-tip=\"{tip}\"])")
   }
 
   expect covered > 0
@@ -88,3 +104,65 @@ fn show_tip(tab: BrowserTab, owner: Str) {
 }
 
 fn middle(low: F64, high: F64) -> F64 { (low + high) / 2.0 }
+
+// The keyboard
+
+test "Tab shows every tooltip on the page, however many figures are called" {
+  set_time_limit(2m)
+  tab = open_tab("/#8.hill.nobody" + ".cross".repeat(each(0, 1, 11, 12)))
+  var shown = Set<Text>()
+  for _ in 0..tab.count(css("button, input, select, summary, a, [tabindex]")) {
+    tab.press("tab")
+    wait(500ms)
+    for tip in tab.texts(tooltip) { shown.add(tip) }
+  }
+
+  expect shown.size > 0 and shown.size == tab.count(css("[data-tip]"))
+}
+
+test "the keyboard keeps its place at the twelfth call, and can still read about the figures" {
+  tab = open_tab("/#8.hill.0" + ".star".repeat(11))
+  tab.press_in("Call Head to foot", "enter")
+  tab.press("enter")
+  tab.press("tab")
+  wait(1s)
+  expect tab.texts(tooltip) == ["The head runs down to the foot, and the right side steps up."]
+
+  // The second press added nothing, so there's just one to undo.
+  expect called(tab).size == 12
+  tab.click("Undo")
+  expect called(tab).size == 11 and tab.is_disabled("Undo")
+}
+
+// A finger
+
+// Taps whatever offers to unfold some more words.
+fn open_explanations(tab: BrowserTab) {
+  for text in tab.texts(css("summary")) { tab.tap(css("summary", text: text)) }
+}
+
+test "a finger can read every tooltip's words, and that leaves the dance alone" {
+  set_time_limit(2m)
+  address = "/#8.hill.5" + ".along".repeat(each(0, 1, 11, 12))
+  tab = open_phone(address)
+  tab.set_frame_rate(10)
+  tab.tap("Dance")
+  wait(500ms)
+  before = tab.attribute(css(".beam"), "transform")
+  open_explanations(tab)
+  expect tab.is_visible("Pause") and tab.attribute(css(".beam"), "transform") == before
+  for tip in all_tips(tab) { expect tab.is_visible(tip) }
+
+  expect tab.address() == address and tab.is_disabled("Undo")
+  expect not tab.overflows_horizontally(css("html"))
+}
+
+test "a finger can read about Grand chain while the dance goes on, and one tap still calls it" {
+  tab = open_phone("/#8.hill.5.partners.cross.along")
+  tab.tap("Dance")
+  open_explanations(tab)
+  expect tab.is_visible("Partners set off in opposite directions, two places each.")
+  expect tab.is_visible("Pause") and tab.address() == "/#8.hill.5.partners.cross.along"
+  tab.tap("Call Grand chain")
+  expect tab.address() == "/#8.hill.5.partners.cross.along.chain"
+}
