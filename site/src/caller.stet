@@ -3,21 +3,18 @@ import browser
 import router
 import extra/sortable
 import widgets/toasts
+import ./address
 import ./dance_card
 import ./figures { Figure, RingSize }
-import ./link
 import ./offers { Offer }
 import ./player
-import ./repertoire
 import ./sheet { Sheet }
 import ./tab_storage
 import ./trail { Trail }
 import ./tunes { Tune }
 import ./way_home
 
-// Until the first link is opened, this only stands in, and isn't a dance for Undo to bring back.
-var trail = Trail(repertoire.first_steps)
-var has_opened_link = false
+var trail = Trail(address.sheet_at_load)
 
 pub live sheet = @trail.sheet
 pub live can_undo = @trail.can_undo()
@@ -29,50 +26,44 @@ pub live lost_in = if @homecoming is none { @dance.find_loop() } else { none }
 // The chart has just the first lap of a loop, which stands for the later ones.
 pub fn charted(round: Int) -> Int { @lost_in?.original(round) else round }
 
-pub fn call(figure: Figure) { change(it => it.call(figure)) }
+pub fn call(figure: Figure) { change_and_stamp(it => it.call(figure)) }
 
-pub fn remove_call(id: Int) { change(it => it.remove_call(id)) }
+pub fn remove_call(id: Int) { change_and_stamp(it => it.remove_call(id)) }
 
-pub fn move_call(move: sortable.Move<Int>) { change(it => it.move_call(move)) }
+pub fn move_call(move: sortable.Move<Int>) { change_and_stamp(it => it.move_call(move)) }
 
-pub fn clear_calls() { change(it => it.clear_calls()) }
+pub fn clear_calls() { change_and_stamp(it => it.clear_calls()) }
 
-pub fn give_left_feet(guest: Int?) { change(it => it.give_left_feet(guest)) }
+pub fn give_left_feet(guest: Int?) { change_and_stamp(it => it.give_left_feet(guest)) }
 
-pub fn resize(size: RingSize) { change(it => it.resize(size)) }
+pub fn resize(size: RingSize) { change_and_stamp(it => it.resize(size)) }
 
-pub fn set_tune(tune: Tune) { change(it => it.tune = tune) }
+pub fn set_tune(tune: Tune) { change_and_stamp(it => it.tune = tune) }
 
-pub fn open(other: Sheet) { change(it => it = other) }
+pub fn open(other: Sheet) { change_and_stamp(it => it = other) }
 
 // This stamps no dare, since the caller didn't find the dance themselves.
-pub fn take_offer(offer: Offer) { show(offer.taken(@sheet)) }
+pub fn take_offer(offer: Offer) { set_trail_and_address(@trail.with_step(offer.taken(@sheet))) }
 
-pub fn undo_change() { publish(@trail.undone()) }
+pub fn undo_change() { set_trail_and_address(@trail.undone()) }
 
-pub fn redo_change() { publish(@trail.redone()) }
+pub fn redo_change() { set_trail_and_address(@trail.redone()) }
 
-fn change(make_change: fn(edit Sheet)) {
+fn change_and_stamp(make_change: fn(edit Sheet)) {
   var changed = copy @sheet
   make_change(edit changed)
   if changed.dance() != @dance { dance_card.stamp(changed) }
-  show(changed)
-}
-
-fn show(changed: Sheet) {
-  var next = copy @trail
-  next.show(changed)
-  publish(next)
+  set_trail_and_address(@trail.with_step(changed))
 }
 
 // The address always holds the sheet, so that it can be reloaded or shared.
-fn publish(next: Trail) {
-  adopt(next)
-  router.replace("#{link.encode(next.sheet)}")
+fn set_trail_and_address(next: Trail) {
+  set_trail(next)
+  address.set(next.sheet)
 }
 
 // Rounds are counted from the opening, so a dance that has changed starts again from there.
-fn adopt(next: Trail) {
+fn set_trail(next: Trail) {
   claim if next.sheet.dance() != (old @trail).sheet.dance() { player.rewind called }
 
   // No offer outlasts the dance that it was made for.
@@ -87,43 +78,35 @@ fn adopt(next: Trail) {
   }
 }
 
-fn open_link() {
-  text = router.fragment()
-  linked: Sheet? = if text.is_empty() { repertoire.first_steps } else { link.decode(text) }
-  own = if @has_opened_link { copy @trail } else { Trail(linked else @sheet) }
-  var next = tab_storage.take_over() else own
-  is_first_link = not @has_opened_link
-  @has_opened_link = true
-  if linked is some(found) {
-    // The calls keep their ids when the address has only followed a change.
-    if text != link.encode(next.sheet) {
-      // The address lags after a burst of Undos, and a reload then mustn't lose what they undid.
-      if is_first_link and next.can_redo() and was_reloaded() {
-        next.show_keeping_redo(found)
-      } else {
-        next.show(found)
-      }
-    }
+fn open_address(is_new_load: Bool = false) {
+  // An earlier load of the page may have left steps, or a later one while this one was frozen.
+  known = tab_storage.take_over() else @trail
+  match address.arrival(known, is_new_load) {
+    // No step, and Redo stays. The calls keep their ids, since the address only followed a change.
+    :same_dance => set_trail(known)
 
-    adopt(next)
-  } else {
-    toasts.show("That link doesn't hold a whole dance.", kind: :warning)
-    publish(next)
+    // One step of Undo, which ends Redo. The address stays as it was given.
+    :link(linked) => set_trail(known.with_step(linked))
+
+    // The same, but Redo stays. The address lags after a burst of Undos, and a reload then mustn't
+    // lose what they undid.
+    :lagging_reload(linked) => set_trail(known.with_step(linked).with_undone(known.undone_sheets()))
+
+    // No step, and Redo stays. The address goes back to the dance.
+    :damaged_link => {
+      toasts.show("That link doesn't hold a whole dance.", kind: :warning)
+      set_trail_and_address(known)
+    }
   }
 }
 
-fn was_reloaded() -> Bool {
-  loads = window.performance.get_entries_by_type("navigation")
-  loads.any(load => load.as<PerformanceNavigationTiming>()?.type is some(:reload))
-}
-
-task open_links {
+task open_each_address {
   restart on router.fragment()
 
-  open_link()
+  open_address(is_new_load: router.arrival is :loaded)
 }
 
 // Coming back to a page that was frozen opens its link again, though its address hasn't changed.
-task open_link_on_waking {
-  window.on_pageshow(event => if event.persisted { open_link() })
+task open_address_on_waking {
+  window.on_pageshow(event => if event.persisted { open_address() })
 }

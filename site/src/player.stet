@@ -1,7 +1,7 @@
 // How far the performance has got, and the clock that moves it on.
+import ./address
 import ./caller
 import ./phrases
-import ./repertoire
 import ./score
 import ./synth { Speaker }
 
@@ -18,7 +18,7 @@ const longest_frame_ms = 100.0
 // to make up for that, and keeps the rhythm even.
 const latency_seconds = 0.05
 
-pub var phrase = phrases.song(repertoire.first_steps.dance(), 0)
+pub var phrase = phrases.song(address.sheet_at_load.dance(), 0)
 
 // A phrase is proved right for its own dance. This checks that it's the one in the forecast.
 tested claim @phrase.dance == caller.dance

@@ -28,8 +28,10 @@ pub const mirrored_reprise = "/#8.scale.7.cast.mirror.cast.ends"
 // loops end at rounds of one, two, three and four digits, so the words wrap in different places.
 pub const reprise_and_lost_at_4 = "/#10.hill.2.cross.mirror.along"
 pub const reprise_and_lost_at_20 = "/#8.scale.2.partners.star.cast.ends.cast"
+
 pub const reprise_and_lost_at_257 =
   "/#16.hill.4.cast.partners.chain.ends.cross.cast.mirror.corners.corners"
+
 pub const reprise_and_lost_at_1261 = "/#16.twinkle.1.star.ends.cast.chain.star.star.star"
 
 // Its loop begins at round 10, so the line under the floor names two long numbers once it repeats.

@@ -6,7 +6,7 @@ import ./sheet { Sheet }
 
 const saved_steps = 50
 
-// Other files can only put in a new sheet by `show`, which leaves a way back.
+// Only `with_step`, `undone` and `redone` change the dance that's showing. Each leaves a way back.
 pub type Trail { pub readonly sheet: Sheet, history: History<Sheet> }
   claim @history.max_steps >= saved_steps
 
@@ -20,25 +20,19 @@ pub fn Trail.can_undo(self) -> Bool { @history.can_undo() }
 
 pub fn Trail.can_redo(self) -> Bool { @history.can_redo() }
 
-pub fn Trail.show(edit self, next: Sheet) {
-  claim @sheet == next
+pub fn Trail.with_step(take self, next: Sheet) -> Trail {
+  claim result.sheet == next
 
   // One Undo brings back whatever was replaced, and showing the same again is no step.
-  claim if is_alike(next, old @sheet) {
-    identical(@history, old @history)
+  claim if is_alike(next, @sheet) {
+    identical(result.history, @history)
   } else {
-    @can_undo() and @undone().sheet == old @sheet and not @can_redo()
+    result.can_undo() and result.undone().sheet == @sheet and not result.can_redo()
   }
 
-  if not is_alike(next, @sheet) { @history.record(@sheet) }
-  @sheet = next
-}
-
-// The same, but Redo keeps the steps that would last through a reload.
-pub fn Trail.show_keeping_redo(edit self, next: Sheet) {
-  undone = @undone_sheets()
-  @show(next)
-  self = @with_undone(undone)
+  var Trail { sheet, history } = take self
+  if not is_alike(next, sheet) { history.record(sheet) }
+  Trail { sheet: next, history }
 }
 
 pub fn Trail.undone(take self) -> Trail {
@@ -97,13 +91,13 @@ pub fn Trail.decode(text: Str) -> Trail? {
   saved = try json.try_decode<Saved>(text)
   sheets = saved.links.filter_map(words => link.decode(words))
   var trail = Trail(try sheets.first())
-  for sheet in sheets[1..] { trail.show(sheet) }
+  for sheet in sheets[1..] { trail = trail.with_step(sheet) }
 
   trail.with_undone(saved.undone.filter_map(words => link.decode(words)))
 }
 
-// Returns the nearest of the sheets that Redo would bring back, in that order.
-fn Trail.undone_sheets(self) -> List<Sheet> {
+// Returns the sheets that Redo would bring back, nearest first, as far as they're saved.
+pub fn Trail.undone_sheets(self) -> List<Sheet> {
   var rest = copy self, sheets = List<Sheet>()
   while rest.can_redo() and sheets.size < saved_steps {
     rest = rest.redone()
@@ -113,12 +107,12 @@ fn Trail.undone_sheets(self) -> List<Sheet> {
   sheets
 }
 
-// Has Redo bring back these sheets, by showing each and then undoing the steps that they made.
-fn Trail.with_undone(self, sheets: [Sheet]) -> Trail {
+// Has Redo bring back these sheets, by making each a step and then undoing those steps.
+pub fn Trail.with_undone(self, sheets: [Sheet]) -> Trail {
   var trail = copy self, steps = 0
   for sheet in sheets {
     if not is_alike(sheet, trail.sheet) { steps += 1 }
-    trail.show(sheet)
+    trail = trail.with_step(sheet)
   }
 
   for _ in 0..steps { trail = trail.undone() }

@@ -19,7 +19,7 @@ fn check_saving(trail: Trail) {
 
 test "a saved trail reads back with fifty steps each way" (first: Sheet, later: List<Sheet>) {
   var trail = Trail(first)
-  for sheet in later { trail.show(sheet) }
+  for sheet in later { trail = trail.with_step(sheet) }
 
   check_saving(trail)
   while trail.can_undo() {
@@ -31,7 +31,7 @@ test "a saved trail reads back with fifty steps each way" (first: Sheet, later: 
 test "all of a thousand steps can be undone and redone, and the nearest are saved on the way" {
   var trail = Trail(Sheet(8, [], none, :hill))
   for step in 0..1100 {
-    trail.show(Sheet(16, [Figure.all[step % 9]], step % 16, :hill))
+    trail = trail.with_step(Sheet(16, [Figure.all[step % 9]], step % 16, :hill))
   }
 
   full = copy trail
@@ -66,6 +66,6 @@ test "a sheet that differs only in its calls' ids is no step" {
   var sheet = Sheet(8, [:mirror, :star], none, :hill)
   sheet.remove_call(1)
   var trail = Trail(sheet)
-  trail.show(Sheet(8, [:star], none, :hill))
+  trail = trail.with_step(Sheet(8, [:star], none, :hill))
   expect not trail.can_undo()
 }
