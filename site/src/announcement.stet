@@ -1,5 +1,6 @@
 // The words under the floor, which say what's happening on it.
 import ./caller
+import ./dance { Ending }
 import ./figures { head }
 import ./guests
 import ./phrases { Phrase }
@@ -14,7 +15,7 @@ pub view Announcement() {
       {headline(player.phrase, caller.sheet.tune)}
     </p>
     <p class="detail">
-      {detail(player.phrase, caller.homecoming, caller.charted(player.phrase.round))}
+      {detail(player.phrase, caller.ending, caller.charted(player.phrase.round))}
     </p>
   </div>
 }
@@ -48,10 +49,10 @@ fn song_headline(song: Phrase, tune: Tune) -> Str {
   "The tune, reshuffled"
 }
 
-fn detail(phrase: Phrase, homecoming: Int?, original: Int) -> Text {
+fn detail(phrase: Phrase, ending: Ending, original: Int) -> Text {
   if phrase.round == 0 { return "Each guest sings as the spotlight reaches them." }
   ring = phrase.ring
-  total = if homecoming is some(rounds) { " of {rounds.with_commas()}" } else { "" }
+  total = if ending is :home(rounds) { " of {rounds.with_commas()}" } else { "" }
   same = if original == phrase.round { "" } else { ", same as round {original.with_commas()}" }
   in_place = ring.guests.count(guest => ring.guests[guest] == guest)
   "Round {phrase.round.with_commas()}{total}{same} · {in_place} of {ring.size} in place · spotlight {ring.direction.name}"

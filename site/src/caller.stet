@@ -20,11 +20,12 @@ pub live sheet = @trail.sheet
 pub live can_undo = @trail.can_undo()
 pub live can_redo = @trail.can_redo()
 pub live dance = @sheet.dance()
-pub live homecoming = @dance.homecoming()
-pub live lost_in = if @homecoming is none { @dance.find_loop() } else { none }
+pub live ending = @dance.ending()
 
 // The chart has just the first lap of a loop, which stands for the later ones.
-pub fn charted(round: Int) -> Int { @lost_in?.original(round) else round }
+pub fn charted(round: Int) -> Int {
+  if @ending is :lost(found) { found.original(round) } else { round }
+}
 
 pub fn call(figure: Figure) { change_and_stamp(it => it.call(figure)) }
 

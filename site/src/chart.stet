@@ -10,12 +10,10 @@ const rounds_on_page = 12
 // Pages are numbered from 1.
 fn page_of(round: Int) -> Int { round / rounds_on_page + 1 }
 
-live last_round = if caller.sheet.calls.is_empty() {
-  0
-} else if caller.lost_in is some(found) {
-  found.last
-} else {
-  caller.homecoming else panic("a dance that has no loop gets home")
+live last_round = match caller.ending {
+  :no_figures => 0
+  :home(round) => round
+  :lost(found) => found.last
 }
 
 live page_count = page_of(@last_round)

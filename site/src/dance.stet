@@ -93,19 +93,29 @@ pub fn Dance.reprise(self, tune: Tune) -> Int? {
 // forever.
 pub data Loop { earlier: Int, last: Int } where 1 <= earlier < last
 
-// Returns the loop where the ring gets lost, or none if it gets home.
-pub fn Dance.find_loop(self) -> Loop? {
+// `home` has the round of the homecoming.
+pub type Ending = no_figures | home(Int) | lost(Loop)
+
+pub fn Dance.ending(self) -> Ending {
+  claim (result is :no_figures) == @figures.is_empty()
+
   // A dance has a homecoming or a loop, and never both.
-  claim (result is none) == (@homecoming() is not none)
+  claim (result is :lost(_)) == (@homecoming() is none)
+  claim if result is :home(round) { @homecoming() == round }
 
   // The repeat is a true one, in places and direction, and no round repeats sooner.
-  claim if result is some(found) {
+  claim if result is :lost(found) {
     danced(self, found.last) == danced(self, found.earlier) and every later in 1..found.last {
       every other in 0..later { danced(self, other) != danced(self, later) }
     }
   }
 
   claim terminates
+
+  if @figures.is_empty() {
+    prove danced(self, 1).is_home()
+    return :no_figures
+  }
 
   proof some_ring_repeats(self)
   var round = 0, ring = Ring.opening(@size), rounds_by_ring = Map<Ring, Int>()
@@ -119,20 +129,20 @@ pub fn Dance.find_loop(self) -> Loop? {
     invariant every earlier in 0..round { rounds_by_ring.get(danced(self, earlier)) == earlier }
     decreases repeat_round(self) - round
 
-    if rounds_by_ring.get(ring) is some(earlier) {
+    first_seen = rounds_by_ring.get_or_insert(ring, round)
+    if first_seen < round {
       prove every later: Int { later < 1 or not danced(self, later).is_home() } by {
-        loop_misses_goal(self, :home, earlier, round, later)
+        loop_misses_goal(self, :home, first_seen, round, later)
       }
 
-      return Loop { earlier, last: round }
+      return :lost(Loop { earlier: first_seen, last: round })
     }
 
-    rounds_by_ring[ring] = round
     round += 1
     ring = @after_round(ring)
     if ring.is_home() {
       prove danced(self, round).is_home()
-      return none
+      return :home(round)
     }
   }
 }
@@ -149,7 +159,7 @@ pub fn Loop.original(self, round: Int) -> Int {
 
 // However long a lost ring dances, each round is just like its original, figure by figure.
 pub proof fn rounds_match_their_originals(dance: Dance, found: Loop, round: Int, step: Int) {
-  require dance.find_loop() == found
+  require dance.ending() == :lost(found)
   claim danced(dance, round) == danced(dance, found.original(round))
   claim ring_at(dance, round, step) == ring_at(dance, found.original(round), step)
   decreases max(round, 0)

@@ -24,9 +24,9 @@ test "left feet that bounce off the head can keep the ring from ever coming home
 test "a loop ends at the first round that repeats both the places and the direction" {
   dance = Dance { size: 8, figures: [:along], left_footed: 4 }
   expect dance.after_rounds(3).guests == dance.after_rounds(1).guests
-  expect dance.find_loop() == Loop { earlier: 1, last: 5 }
-  expect Dance { ..dance, left_footed: 3 }.find_loop() is none
-  expect Dance { ..dance, figures: [] }.find_loop() is none
+  expect dance.ending() == :lost(Loop { earlier: 1, last: 5 })
+  expect Dance { ..dance, left_footed: 3 }.ending() == :home(4)
+  expect Dance { ..dance, figures: [] }.ending() is :no_figures
 }
 
 test "a round past the loop's end goes back to the one that it repeats" {
@@ -63,7 +63,11 @@ fn expect_plain_answers(dance: Dance) {
   expect dance.reprise(:twinkle) == plain.twinkle_reprise(dance)
   reprise = plain.reprise(dance)
   for tune in [Tune.hill, :scale, :bells, :midnight] { expect dance.reprise(tune) == reprise }
-  expect dance.find_loop().map(it => (it.earlier, it.last)) == plain.repeat(dance)
+  match dance.ending() {
+    :no_figures => expect dance.figures.is_empty()
+    :home(round) => expect plain.homecoming(dance) == round and plain.repeat(dance) is none
+    :lost(found) => expect plain.repeat(dance) == (found.earlier, found.last)
+  }
 }
 
 test "the search agrees with a plain model" (size: RingSize, calls: FewFigures, guest: u8?) {

@@ -1,6 +1,6 @@
 // Says how many rounds the dance will take, or where the ring gets lost.
 import ./caller
-import ./dance { Loop }
+import ./dance { Ending, Loop }
 import ./guests
 
 // There's room for one remark, so an early reprise takes the place of the usual one.
@@ -12,27 +12,19 @@ data Words {
   is_reprise: Bool = false,
 }
 
-live showing = if caller.sheet.calls.is_empty() {
-  Words {
-    count: "?",
-    title: "Nobody has left home yet",
-    remark: "Call a figure to set the ring moving.",
-  }
-} else {
-  usual = if caller.homecoming is some(rounds) {
-    home_after(rounds)
-  } else {
-    found = caller.lost_in else panic("a dance that doesn't get home has a loop")
+live showing = match caller.ending {
+  :no_figures => not_begun()
+  :home(rounds) => home_after(rounds).with_reprise(early_reprise())
+  :lost(found) => {
     guest = caller.sheet.left_footed else panic("only left feet can strand a ring")
-    never_home(found, guests.name(guest))
+    never_home(found, guests.name(guest)).with_reprise(early_reprise())
   }
+}
 
-  reprise = caller.dance.reprise(caller.sheet.tune)
-  if reprise is some(round) and reprise != caller.homecoming {
-    usual.with_reprise(round)
-  } else {
-    usual
-  }
+// Returns the round that first brings back the opening melody, unless that's the homecoming.
+fn early_reprise() -> Int? {
+  round = try caller.dance.reprise(caller.sheet.tune)
+  if caller.ending == :home(round) { none } else { round }
 }
 
 // No real forecast takes more room than these, since its numbers have at most four digits and no
@@ -70,9 +62,26 @@ view Line(text: Str, is_spare: Bool) {
   if is_spare { <span data-words={text}></span> } else { {text} }
 }
 
+// The guests' buttons show this too.
+pub fn count(ending: Ending) -> Text {
+  match ending {
+    :no_figures => "?"
+    :home(rounds) => rounds.with_commas()
+    :lost(_) => "∞"
+  }
+}
+
+fn not_begun() -> Words {
+  Words {
+    count: count(:no_figures),
+    title: "Nobody has left home yet",
+    remark: "Call a figure to set the ring moving.",
+  }
+}
+
 fn home_after(rounds: Int) -> Words {
   Words {
-    count: rounds.with_commas(),
+    count: count(:home(rounds)),
     title: "Home after {rounds.with_noun("round", "rounds")}",
     remark: "That's the first round to end with every guest in place and the spotlight going clockwise.",
   }
@@ -80,14 +89,15 @@ fn home_after(rounds: Int) -> Words {
 
 fn never_home(found: Loop, name: Str) -> Words {
   Words {
-    count: "∞",
+    count: count(:lost(found)),
     title: "This ring never gets home",
     repeats: describe(found),
     remark: "{name} trips it into a loop that misses the start. Try the left feet on somebody else.",
   }
 }
 
-fn Words.with_reprise(self, round: Int) -> Words {
+fn Words.with_reprise(self, reprise: Int?) -> Words {
+  round = reprise else return self
   remark = "Listen for round {round.with_commas()}: the opening melody sneaks back, sung from the wrong places."
   Words { ..self, remark, is_reprise: true }
 }

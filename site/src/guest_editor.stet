@@ -1,7 +1,8 @@
 // Chooses how many guests there are, what they sing, and who has the left feet.
 import ./caller
-import ./dance { Dance }
+import ./dance { Dance, Ending }
 import ./figures { max_guests, min_guests }
+import ./forecast
 import ./guests
 import ./tunes { Tune }
 
@@ -46,7 +47,10 @@ pub view GuestEditor() {
 
 view Choice(dance: Dance, guest: Int?) {
   live name = guest.map(guests.name) else "Nobody"
-  live homecoming = Dance { ..dance, left_footed: guest }.homecoming()
+  live searched = Dance { ..dance, left_footed: guest }.ending()
+
+  // An empty round leaves `searched` unread, so an Undo of Clear finds it still worked out.
+  live ending = if dance.figures.is_empty() { Ending.no_figures } else { @searched }
 
   <button
     class="choice"
@@ -56,14 +60,6 @@ view Choice(dance: Dance, guest: Int?) {
     on.click={caller.give_left_feet(guest)}
   >
     <span class="who">{@name}</span>
-    <strong>
-      if dance.figures.is_empty() {
-        "?"
-      } else if @homecoming is some(rounds) {
-        {rounds.with_commas()}
-      } else {
-        "∞"
-      }
-    </strong>
+    <strong>{forecast.count(@ending)}</strong>
   </button>
 }

@@ -13,6 +13,9 @@ test "each guest's button says what their left feet would do, and gives them the
   expect tab.texts(css(".guest:has(.party-hat) .name")) == ["Dev"]
   tab.click(css(".choice", showing: "Nobody"))
   expect tab.count(css(".party-hat")) == 0
+  tab.click("Clear")
+  expect tab.texts(css(".choice strong")).join(" ") == "? ? ? ? ? ? ? ? ?"
+  expect tab.texts(css(".count")) == ["?"] and tab.count(css(".forecast .reprise")) == 0
 }
 
 test "shrinking the ring in mid-dance sends a left-footed latecomer away" {

@@ -16,8 +16,8 @@ live round_in_play = caller.charted(player.phrase.round)
 pub view RoundChart(round: Int) {
   live trace = routes.trace_round(caller.dance, round)
   live title = if round == 0 { "Opening" } else { "Round {round.with_commas()}" }
-  live is_homecoming = caller.homecoming == round
-  live is_in_loop = caller.lost_in is some(found) and found.has(round)
+  live is_homecoming = caller.ending == :home(round)
+  live is_in_loop = caller.ending is :lost(found) and found.has(round)
   live notes = @trace.ending.notes(caller.sheet.tune).map(tunes.note_name)
 
   <button
