@@ -37,29 +37,35 @@ const longest: List<Words> = [
 pub view Forecast() {
   // The longest forecasts lie unseen behind the real one, and set its height at any width or font.
   <div class="room">
-    <div class="forecast" role="status"><Answer words={@showing}/></div>
-    for i, words in longest key i {
-      <div class="spare" aria-hidden="true"><Answer words={words} is_spare/></div>
-    }
+    <Answer words={@showing}/>
+    for i, words in longest key i { <Spare words={words}/> }
   </div>
 }
 
-view Answer(words: Words, is_spare: Bool = false) {
-  <strong class="count" class.thousands={words.count.has(',')} aria-hidden="true">
-    <Line text={words.count} is_spare={is_spare}/>
-  </strong>
-  <div>
-    <h2><Line text={words.title} is_spare={is_spare}/></h2>
-    if words.repeats is some(text) {
-      <p class="loop"><Line text={text} is_spare={is_spare}/></p>
-    }
-    <p class.reprise={words.is_reprise}><Line text={words.remark} is_spare={is_spare}/></p>
+view Answer(words: Words) {
+  <div class="forecast" role="status">
+    <strong class="count" class.thousands={words.count.has(',')} aria-hidden="true">
+      {words.count}
+    </strong>
+    <div>
+      <h2>{words.title}</h2>
+      if words.repeats is some(text) { <p class="loop">{text}</p> }
+      <p class.reprise={words.is_reprise}>{words.remark}</p>
+    </div>
   </div>
 }
 
-// Spare words are drawn by the style sheet, so that nothing that reads the page's text finds them.
-view Line(text: Str, is_spare: Bool) {
-  if is_spare { <span data-words={text}></span> } else { {text} }
+// Takes the room that an Answer would, so it needs the same tags and classes. Its words are drawn
+// by the style sheet, so that nothing that reads the page's text finds them.
+view Spare(words: Words) {
+  <div class="spare" aria-hidden="true">
+    <strong class="count" class.thousands={words.count.has(',')} data-words={words.count}></strong>
+    <div>
+      <h2 data-words={words.title}></h2>
+      if words.repeats is some(text) { <p class="loop" data-words={text}></p> }
+      <p class.reprise={words.is_reprise} data-words={words.remark}></p>
+    </div>
+  </div>
 }
 
 // The guests' buttons show this too.
