@@ -96,6 +96,8 @@ pub data Loop { earlier: Int, last: Int } where 1 <= earlier < last
 // `home` has the round of the homecoming.
 pub type Ending = no_figures | home(Int) | lost(Loop)
 
+// The page names the very first repeat, so this keeps every ring in a map. The landmark in
+// `first_round` can't tell that: it's met again some time later, and not where the loop begins.
 pub fn Dance.ending(self) -> Ending {
   claim (result is :no_figures) == @figures.is_empty()
 
@@ -193,7 +195,8 @@ spec fn is_first_round(dance: Dance, goal: Goal, found: Int?) -> Bool {
 
 // Left feet can lead two different rings to the same one, so a dance may fall into a loop that
 // misses its opening. The search notices that by meeting a landmark again, and moves the landmark
-// each time that the count of rounds has doubled (Brent's method).
+// each time that the count of rounds has doubled (Brent's method). That's enough to know that a
+// goal will never be met, and needs no map like `ending`'s for each dance that the offers try.
 fn Dance.first_round(self, goal: Goal) -> Int? {
   claim is_first_round(self, goal, result)
   claim if goal is :home and @left_footed is none { result is not none }
@@ -231,25 +234,4 @@ fn Dance.first_round(self, goal: Goal) -> Int? {
 
     if round >= 2 * landmark_round { (landmark_round, landmark) = (round, ring) }
   }
-}
-
-// A ring that repeats before it has met the goal never meets it.
-proof fn loop_misses_goal(dance: Dance, goal: Goal, first: Int, again: Int, round: Int) {
-  require 0 <= first < again and danced(dance, first) == danced(dance, again)
-  require every earlier in 1..=again { not goal.is_met(danced(dance, earlier)) }
-  claim round < 1 or not goal.is_met(danced(dance, round))
-  decreases max(round, 0)
-
-  if round > again {
-    repeats(dance, first, again, round - again)
-    loop_misses_goal(dance, goal, first, again, first + round - again)
-  }
-}
-
-// Equal rings stay equal, however many more rounds they dance.
-proof fn repeats(dance: Dance, first: Int, again: Int, more: Int) {
-  require first >= 0 and again >= 0 and more >= 0 and danced(dance, first) == danced(dance, again)
-  claim danced(dance, first + more) == danced(dance, again + more)
-
-  if more > 0 { repeats(dance, first, again, more - 1) }
 }

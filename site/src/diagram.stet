@@ -1,5 +1,5 @@
 // A small picture of a figure, with a track for each dancer who moves.
-import ./figures { Figure, head, min_guests }
+import ./figures { Figure, min_guests }
 import ./geometry
 
 pub view Diagram(figure: Figure) {

@@ -1,5 +1,5 @@
-// Why the search in dance.stet comes to an end: there are only so many rings, so one of them has to
-// come up twice, and the dance goes round in a loop from there.
+// Why the searches in dance.stet come to an end, and can stop at a repeat: there are only so many
+// rings, so one of them has to come up twice, and the dance goes round in a loop from there.
 part of dance
 
 // There are fewer rings than this, since each has its own number below it.
@@ -102,4 +102,25 @@ proof fn figures_merge_no_rings(dance: Dance, a: Ring, b: Ring, count: Int) {
   claim a == b
 
   if count > 0 { figures_merge_no_rings(dance, a, b, count - 1) }
+}
+
+// A ring that repeats before it has met the goal never meets it.
+proof fn loop_misses_goal(dance: Dance, goal: Goal, first: Int, again: Int, round: Int) {
+  require 0 <= first < again and danced(dance, first) == danced(dance, again)
+  require every earlier in 1..=again { not goal.is_met(danced(dance, earlier)) }
+  claim round < 1 or not goal.is_met(danced(dance, round))
+  decreases max(round, 0)
+
+  if round > again {
+    repeats(dance, first, again, round - again)
+    loop_misses_goal(dance, goal, first, again, first + round - again)
+  }
+}
+
+// Equal rings stay equal, however many more rounds they dance.
+proof fn repeats(dance: Dance, first: Int, again: Int, more: Int) {
+  require first >= 0 and again >= 0 and more >= 0 and danced(dance, first) == danced(dance, again)
+  claim danced(dance, first + more) == danced(dance, again + more)
+
+  if more > 0 { repeats(dance, first, again, more - 1) }
 }
