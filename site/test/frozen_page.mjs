@@ -3,7 +3,7 @@
 // that's left and wakes it at Back, with what it knew then. A page test can't do this.
 import assert from "node:assert/strict"
 import { setTimeout as sleep } from "node:timers/promises"
-import { close, openBlankTab, otherSite, page } from "./browser/chromium.mjs"
+import { close, openBlankTab, otherSite, page, waitFor } from "./browser/chromium.mjs"
 
 // The address and the first heading, which on the page is the forecast's.
 const showing = `location.href + " " + document.querySelector("h2")?.textContent`
@@ -15,8 +15,7 @@ async function openTab() {
 
   async function step(expression, expected) {
     await run(expression)
-    for (let tries = 0; tries < 300 && (await run(showing)) !== expected; tries++) await sleep(100)
-    assert.equal(await run(showing), expected)
+    await waitFor(run, showing, expected)
 
     // A move that's made while a page is loading would replace its entry in the history.
     await sleep(500)

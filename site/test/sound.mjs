@@ -2,13 +2,8 @@
 // Records the built page in Chromium, and checks the samples. A page test can't do this, since it
 // only sees what's sent to the synthesizer.
 import assert from "node:assert/strict"
-import { spawn } from "node:child_process"
-import { once } from "node:events"
-import { existsSync, mkdtempSync, readFileSync, rmSync } from "node:fs"
-import { createServer } from "node:http"
-import { tmpdir } from "node:os"
-import { join } from "node:path"
-import { json } from "node:stream/consumers"
+import { readFileSync } from "node:fs"
+import { close, openDance } from "./browser/chromium.mjs"
 
 const beatSeconds = 0.25
 const noteNames = ["C", "C♯", "D", "D♯", "E", "F", "F♯", "G", "G♯", "A", "A♯", "B"]
@@ -31,49 +26,13 @@ const sides = [
 // The opening song has eight beats, and three figures of four beats come before the next.
 const songBeats = [0, 20]
 
-const server = createServer(async (request, response) => {
-  const path = new URL(request.url, "http://localhost").pathname
-  const folder = path === "/record.js" ? join(import.meta.dirname, "sound") : process.env.SITE
-  const file = join(folder, path)
-  if (path === "/recording") {
-    server.emit("recording", await json(request))
-    response.end()
-  } else if (path === "/") {
-    const page = readFileSync(join(file, "index.html"), "utf8")
-    response.setHeader("content-type", "text/html")
-    response.end(page.replace("<head>", `<head><script src="/record.js"></script>`))
-  } else if (path.endsWith(".js") && existsSync(file)) {
-    response.setHeader("content-type", "text/javascript")
-    response.end(readFileSync(file))
-  } else {
-    response.writeHead(404).end()
-  }
-})
+const recorder = readFileSync(new URL("sound/record.js", import.meta.url), "utf8")
 
 async function record(link, holds = []) {
-  const profile = mkdtempSync(join(tmpdir(), "circle-dance-"))
-  const flags = ["--headless", "--disable-background-networking", `--user-data-dir=${profile}`]
-
-  // Chromium can't have its own sandbox as root.
-  if (process.getuid() === 0) flags.push("--no-sandbox")
-  const query = new URLSearchParams({ holds: JSON.stringify(holds) })
-  const address = `http://127.0.0.1:${server.address().port}/?${query}#${link}`
-  const chromium = spawn(process.env.CHROME_PATH ?? "chromium", [...flags, address], {
-    stdio: ["ignore", "ignore", "pipe"],
-  })
-
-  // Its helpers share this pipe, so it closes only when they've all stopped writing to the profile.
-  chromium.stderr.resume()
-  const closed = once(chromium, "close")
-  try {
-    const [recording] = await once(server, "recording", { signal: AbortSignal.timeout(120_000) })
-    assert.equal(recording.error, undefined)
-    return recording
-  } finally {
-    chromium.kill()
-    await closed
-    rmSync(profile, { recursive: true, force: true, maxRetries: 10 })
-  }
+  const run = await openDance(link, { firstScript: `{ const holds = ${JSON.stringify(holds)}\n${recorder} }` })
+  const recording = await run("record().catch(error => ({ error: String(error) }))")
+  assert.equal(recording.error, undefined)
+  return recording
 }
 
 // Returns the amplitude of one pitch, a MIDI number, in some samples.
@@ -143,24 +102,26 @@ function checkHolds(held, whole, holds) {
   })
 }
 
-await once(server.listen(0, "127.0.0.1"), "listening")
-for (const [tune, songs] of Object.entries(melodies)) {
-  console.log(`Listening to ${tune}`)
-  check(await record(`8.${tune}.5.partners.cross.along`), songs)
-}
+try {
+  for (const [tune, songs] of Object.entries(melodies)) {
+    console.log(`Listening to ${tune}`)
+    check(await record(`8.${tune}.5.partners.cross.along`), songs)
+  }
 
-// This dance never gets home, so it outlasts any hold.
-const endless = "8.hill.1.partners.cross.along"
-console.log("Listening to the end of a long hold")
-checkPeak(await record(endless, [{ from: 2, to: 22, state: "suspended" }]))
+  // This dance never gets home, so it outlasts any hold.
+  const endless = "8.hill.1.partners.cross.along"
+  console.log("Listening to the end of a long hold")
+  checkPeak(await record(endless, [{ from: 2, to: 22, state: "suspended" }]))
 
-// These come before the first note, in a song, in the figures, and then with no note between two.
-// Their edges are clear of the beats.
-const spans = [[0, 0.65], [1.15, 1.9], [2.65, 4.4], [4.65, 5.4], [5.45, 6.4]]
-const whole = await record(endless)
-for (const state of ["suspended", "interrupted"]) {
-  console.log(`Listening to audio that's ${state}`)
-  const holds = spans.map(([from, to]) => ({ from, to, state }))
-  checkHolds(await record(endless, holds), whole, holds)
+  // These come before the first note, in a song, in the figures, and then with no note between two.
+  // Their edges are clear of the beats.
+  const spans = [[0, 0.65], [1.15, 1.9], [2.65, 4.4], [4.65, 5.4], [5.45, 6.4]]
+  const whole = await record(endless)
+  for (const state of ["suspended", "interrupted"]) {
+    console.log(`Listening to audio that's ${state}`)
+    const holds = spans.map(([from, to]) => ({ from, to, state }))
+    checkHolds(await record(endless, holds), whole, holds)
+  }
+} finally {
+  await close()
 }
-server.close()

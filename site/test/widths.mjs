@@ -3,10 +3,10 @@
 // every width from 320 to 1,000 pixels, and every twentieth from there to 1,920, where the card's
 // own width no longer changes. A page test would take too long over that many.
 import assert from "node:assert/strict"
-import { setTimeout as sleep } from "node:timers/promises"
-import { close, openBlankTab, page } from "./browser/chromium.mjs"
+import { close, openBlankTab, page, waitFor } from "./browser/chromium.mjs"
 
 // These have each kind of forecast, with the longest numbers that have been found for it.
+// src/samples.tests says more about the long ones.
 const dances = [
   "8.hill.5",
   "8.hill.5.partners.cross.along",
@@ -53,7 +53,7 @@ async function measure(address, detail) {
 async function check(hasTouch) {
   const run = await openBlankTab({ hasTouch })
   await run(`location.href = "${page}frame"`)
-  for (let tries = 0; tries < 300 && !(await run(`!!document.querySelector("h2")`)); tries++) await sleep(100)
+  await waitFor(run, `!!document.querySelector("h2")`)
 
   const [faulty, forecasts] = [new Set(), new Set()]
   let first

@@ -1,6 +1,6 @@
-// Runs in the page before its own script. It presses Dance, and posts what the speakers would have
-// played. The frames and the audio share a clock that only this script moves, so a slow machine
-// records the same sound as a fast one.
+// Runs in the page before its own script. Its `record` presses Dance, and returns what the speakers
+// would have played. The frames and the audio share a clock that only this script moves, so a slow
+// machine records the same sound as a fast one.
 const sampleRate = 22050
 const seconds = 7.5
 
@@ -17,8 +17,8 @@ window.requestAnimationFrame = callback => {
 window.cancelAnimationFrame = id => frameCallbacks.delete(id)
 
 // A browser can hold the audio while the page goes on, as in a phone call. The audio's clock then
-// stands still. The holds are in order, and their `from` and `to` are seconds of the page's time.
-const holds = JSON.parse(new URLSearchParams(location.search).get("holds"))
+// stands still. sound.mjs declares `holds` above this script. They're in order, and their `from` and
+// `to` are seconds of the page's time.
 const currentHold = () => holds.find(({ from, to }) => from <= now / 1000 && now / 1000 < to)
 
 function audioTime() {
@@ -49,11 +49,8 @@ OscillatorNode.prototype.start = function (when) {
 
 const letPageRun = () => new Promise(resolve => setTimeout(resolve))
 
-async function record() {
-  const findButton = () => document.querySelector("button.play")
-  while (!findButton()) await letPageRun()
-  await letPageRun()
-  findButton().click()
+window.record = async () => {
+  document.querySelector("button.play").click()
   for (; audioTime() < seconds; now += frameMs) {
     await letPageRun()
     const due = frameCallbacks
@@ -65,7 +62,3 @@ async function record() {
   const [left, right] = [0, 1].map(channel => [...audio.getChannelData(channel)])
   return { sampleRate, left, right, isResumed, waves, onsets: [...onsets] }
 }
-
-record()
-  .catch(error => ({ error: String(error) }))
-  .then(recording => fetch("/recording", { method: "POST", body: JSON.stringify(recording) }))
