@@ -3,7 +3,8 @@
 // test can't do this, since it never fetches the worker's script.
 import assert from "node:assert/strict"
 import { setTimeout as sleep } from "node:timers/promises"
-import { close, network, openBlankTab, page } from "./browser/chromium.mjs"
+import { close, network, openDance } from "./browser/chromium.mjs"
+import { askForOffers, heavyDances, openAndPlay, pressAsk } from "./browser/offers.mjs"
 
 const usualOffers = [
   "Replace figure 3 with Swap corners 8 rounds",
@@ -13,7 +14,6 @@ const usualOffers = [
   "Remove figure 4 4 rounds",
 ]
 
-const ask = `document.querySelector("form button").click()`
 const pickDev = `document.querySelectorAll(".choice")[4].click()`
 const offers = `[...document.querySelectorAll(".offer")].map(it => it.textContent)`
 const screen = `location.href + performance.timeOrigin + document.body.innerText`
@@ -38,11 +38,8 @@ const faults = {
 
 let hasMetFault
 
-async function openDance(fault) {
-  const run = await openBlankTab()
-  await run(`location.href = "${page}#8.hill.5.partners.cross.along.mirror"`)
-  const isReady = `document.readyState === "complete" && !!document.querySelector("form button")`
-  for (let tries = 0; tries < 300 && !(await run(isReady)); tries++) await sleep(100)
+async function openWithFault(fault) {
+  const run = await openDance("8.hill.5.partners.cross.along.mirror")
   hasMetFault = false
   network.fault = (response, body) => {
     hasMetFault ||= response.req.url.endsWith(".js")
@@ -50,20 +47,6 @@ async function openDance(fault) {
   }
 
   return run
-}
-
-// Returns the offers that show within five seconds of first asking.
-async function askAndWait(run, { isImpatient = false } = {}) {
-  const start = performance.now()
-  await run(ask)
-  while (performance.now() - start < 5000) {
-    const found = await run(offers)
-    if (found.length > 0) return found
-    if (isImpatient) await run(ask)
-    await sleep(100)
-  }
-
-  return []
 }
 
 async function recover(run) {
@@ -76,28 +59,40 @@ async function recover(run) {
 }
 
 try {
+  for (const dance of heavyDances) {
+    console.log(`Asking about ${dance} while it plays, with a network and then with none`)
+    const online = await askForOffers(await openAndPlay(dance))
+    const run = await openAndPlay(dance)
+    network.fault = response => response.destroy()
+    const offline = await askForOffers(run)
+    network.fault = null
+    assert.ok(offline.isPlaying, "the dance goes on")
+    assert.ok(online.isFromWorker && !offline.isFromWorker, "with no network, the page searches by itself")
+    assert.deepEqual(offline.offers, online.offers)
+  }
+
   console.log("Asking twice on a stalled network")
-  let run = await openDance(stall)
-  assert.deepEqual(await askAndWait(run), usualOffers)
+  let run = await openWithFault(stall)
+  assert.deepEqual((await askForOffers(run)).offers, usualOffers)
   await run(pickDev)
-  assert.equal((await askAndWait(run))[0], "Remove figure 4 8 rounds")
+  assert.equal((await askForOffers(run)).offers[0], "Remove figure 4 8 rounds")
   await recover(run)
 
   console.log("Asking again and again")
-  run = await openDance(stall)
-  assert.deepEqual(await askAndWait(run, { isImpatient: true }), usualOffers)
+  run = await openWithFault(stall)
+  assert.deepEqual((await askForOffers(run, { isImpatient: true })).offers, usualOffers)
   await recover(run)
 
   for (const [name, fault] of Object.entries(faults)) {
     console.log(`Asking on a network that ${name}`)
-    run = await openDance(fault)
-    assert.deepEqual(await askAndWait(run), usualOffers)
+    run = await openWithFault(fault)
+    assert.deepEqual((await askForOffers(run)).offers, usualOffers)
     await recover(run)
   }
 
   console.log("Changing the dance while the question waits")
-  run = await openDance(stall)
-  await run(ask)
+  run = await openWithFault(stall)
+  await run(pressAsk)
   await sleep(300)
   await run(pickDev)
   await sleep(10_000)
