@@ -78,7 +78,7 @@ The proofs hold for every size of ring, and for any figures and left feet. The f
 - A called figure goes at the end of the round, unless that has twelve, and no round has more. Removing a figure takes just that one, and moving one loses and repeats none.
 - The left feet belong to somebody who's dancing, and stay through a change of size unless that guest leaves.
 - A dance meets a dare just when it does what the dare asks.
-- When the figures, guests or left feet change, the performance is told to start again, and the offers are told to go. This proof relies on Stet's experimental model of a page.
+- When the figures, guests or left feet change, the performance is told to start again, and the offers are told to go. This proof relies on Stet's experimental model of a page, and it's only tested that they then do.
 
 ### Where the proofs stop
 
@@ -139,7 +139,7 @@ This is the fifth tune. From Ada to Pia, the guests carry C4 C4 G4 G4 A4 A4 G4 G
 - The number of rounds starts at 8, and is a whole number from 1 to 9,999, with or without its comma. Spaces round it are ignored, and so are leading zeros when it has no comma. Anything else gets a message and no offers. It stays as the dance changes, and is no part of a link or of Undo, so a reload sets it back to 8.
 - The count nearest to the number is best. Ties go to fewer rounds; then to removing, replacing and adding; then to the earlier position; then to the order of the figures' buttons. Changes that give the same figures are one offer, named for the first of them.
 - Asking changes nothing, and a dance that's playing keeps time, since the search runs in a worker. Asking the same again doesn't start over.
-- The answer comes within five seconds, whatever the network does. If the worker can't be loaded or hasn't answered in two seconds, the page searches by itself, and may pause for a moment.
+- The answer comes within five seconds, whatever the network does, unless you change the dance or the number first. If the worker can't be loaded or hasn't answered in two seconds, the page searches by itself, and may pause for a moment.
 - The offers go, and a search that's under way shows nothing, when the figures, guests or left feet change, or the number is edited. A change of tune keeps them.
 
 ### Undo and Redo
